@@ -1,0 +1,41 @@
+// A bridge as its designer describes it. Lengths are in meters, and forces in kilonewtons.
+
+// The six ways in which a joint can move: along each axis, and around each. z points up.
+pub table Direction | is_rotation: Bool {
+  x                 | false
+  y                 | false
+  z                 | false
+  rx                | true
+  ry                | true
+  rz                | true
+}
+
+pub data Joint {
+  name: Text,
+  position: [F64; 3],
+  is_held: [Bool; 6] = [false; 6],  // by Direction
+  load: [F64; 6] = [0.0; 6],        // by Direction
+}
+
+// Both moduli are in kN/m².
+pub data Material { elastic_modulus: F64, shear_modulus: F64 }
+
+// The beam's own y axis runs across its width, and its z axis along its depth.
+pub data Section {
+  area: F64,
+  shear_area: F64,
+  inertia_y: F64,
+  inertia_z: F64,
+  torsion_constant: F64,
+}
+
+pub data Beam {
+  name: Text,
+  start: Size,  // an index into the design's joints, as `end` is
+  end: Size,
+  material: Material,
+  section: Section,
+  is_pinned: Bool,  // A beam that's pinned at both ends only pulls or pushes.
+}
+
+pub data Design { joints: List<Joint> = [], beams: List<Beam> = [] }

@@ -1,0 +1,119 @@
+// Reads a design from the text that README.md describes.
+import ./design { Beam, Design, Direction, Joint, Material, Section }
+import ./sections
+
+pub data BadLine { number: Int, problem: Text }
+
+type Problem { text: Text }
+
+table Keyword | form: Str {
+  material    | "material NAME E G"
+  section     | "section NAME rectangle WIDTH DEPTH, or section NAME round DIAMETER"
+  joint       | "joint NAME X Y Z"
+  beam        | "beam NAME START END MATERIAL SECTION [pinned]"
+  support     | "support JOINT DIRECTION..."
+  load        | "load JOINT DIRECTION AMOUNT"
+}
+
+const meters_per_millimeter = 0.001
+const kilopascals_per_megapascal = 1000.0
+
+// The things of one kind that have been defined so far.
+type Names<T> { kind: Keyword, values: Map<Text, T> = Map() }
+
+fn Names.define(edit self, name: Str, take value: T) {
+  if @values.has(name) {
+    fail Problem { text: "there's already a {@kind.name} named {name}" }
+  }
+
+  @values[name] = value
+}
+
+fn look_up<T: Copy>(names: Names<T>, name: Str) -> T {
+  names.values.get(name)
+    else fail Problem { text: "no {names.kind.name} named {name} is defined above this line" }
+}
+
+type Reader {
+  design: Design = Design {},
+  materials: Names<Material> = Names { kind: :material },
+  sections: Names<Section> = Names { kind: :section },
+  joints: Names<Size> = Names { kind: :joint },
+  beams: Names<Size> = Names { kind: :beam },
+}
+
+pub fn parse(text: Str) -> Design {
+  var reader = Reader {}
+  for index, line in text.trim_prefix("\u{feff}").lines() {
+    words = line.cut('#').0.words().list()
+    if words.is_empty() { continue }
+    reader.read_line(words) catch e { fail BadLine { number: index + 1, problem: e.text } }
+  }
+
+  reader.design
+}
+
+fn Reader.read_line(edit self, words: [Str]) {
+  require words.size > 0
+
+  keyword = Keyword.from_name(words[0])
+    else fail Problem { text: "expected material, section, joint, beam, support or load" }
+
+  match (keyword, words[1..]) {
+    (:material, [name, elastic, shear]) => @materials.define(name, Material {
+      elastic_modulus: positive(elastic) * kilopascals_per_megapascal,
+      shear_modulus: positive(shear) * kilopascals_per_megapascal,
+    })
+    (:section, [name, "rectangle", width, depth]) =>
+      @sections.define(name, sections.rectangle(millimeters(width), millimeters(depth)))
+    (:section, [name, "round", diameter]) =>
+      @sections.define(name, sections.round(millimeters(diameter)))
+    (:joint, [name, x, y, z]) => {
+      @joints.define(name, @design.joints.size)
+      @design.joints.push(Joint { name, position: [number(x), number(y), number(z)] })
+    }
+    (:beam, [name, start, end, material, section])
+      | (:beam, [name, start, end, material, section, "pinned"]) => @add_beam(Beam {
+        name,
+        start: look_up(@joints, start),
+        end: look_up(@joints, end),
+        material: look_up(@materials, material),
+        section: look_up(@sections, section),
+        is_pinned: words.size == 7,
+      })
+    (:support, [name, _, ..]) => {
+      joint = look_up(@joints, name)
+      for word in words[2..] { @design.joints[joint].is_held[Int(direction(word))] = true }
+    }
+    (:load, [name, word, amount]) => {
+      joint = look_up(@joints, name)
+      @design.joints[joint].load[Int(direction(word))] += number(amount)
+    }
+    else => fail Problem { text: "expected {keyword.form}" }
+  }
+}
+
+fn Reader.add_beam(edit self, take beam: Beam) {
+  if @design.joints[beam.start].position == @design.joints[beam.end].position {
+    fail Problem { text: "both ends of {beam.name} are in the same place" }
+  }
+
+  @beams.define(beam.name, @design.beams.size)
+  @design.beams.push(beam)
+}
+
+fn number(word: Str) -> F64 {
+  word.to_float() else fail Problem { text: "{word} isn't a number" }
+}
+
+fn positive(word: Str) -> F64 {
+  value = number(word)
+  if value <= 0.0 { fail Problem { text: "{word} isn't above zero" } }
+  value
+}
+
+fn millimeters(word: Str) -> F64 { positive(word) * meters_per_millimeter }
+
+fn direction(word: Str) -> Direction {
+  Direction.from_name(word) else fail Problem { text: "{word} isn't x, y, z, rx, ry or rz" }
+}

@@ -1,0 +1,50 @@
+const opening = """
+  material oak 11000 690
+  section post rectangle 100 200
+  joint A 0 0 0
+  joint Brücke 4 0 -0.5  # a comment
+
+  """
+
+// What's wrong with a line that follows the opening.
+fn problem_with(line: Str) -> Text {
+  _ = parse("{opening}{line}") catch e { return "{e.number}: {e.problem}" }
+  "nothing"
+}
+
+test "a design is read in meters and kilonewtons" {
+  design = parse("{opening}beam b A Brücke oak post\nbeam tie Brücke A oak post pinned")
+  expect design.joints.map(joint => joint.position) == [[0.0, 0.0, 0.0], [4.0, 0.0, -0.5]]
+  expect design.beams.map(beam => (beam.start, beam.end, beam.is_pinned))
+    == [(0, 1, false), (1, 0, true)]
+  expect design.beams[0].material == Material { elastic_modulus: 11e6, shear_modulus: 690e3 }
+  expect design.beams[0].section == sections.rectangle(0.1, 0.2)
+}
+
+test "the supports and loads of a joint add up" {
+  design = parse("{opening}support A x z\nsupport A rx\nload A z -2\nload A z -3\nload A ry 1")
+  expect design.joints[0].is_held == [true, false, true, true, false, false]
+  expect design.joints[0].load == [0.0, 0.0, -5.0, 0.0, 1.0, 0.0]
+}
+
+test "a file from a Windows editor is read" {
+  expect parse("\u{feff}joint A 0 0 0\r\n\r\njoint B 1 0 0\r\n").joints.size == 2
+}
+
+test "each mistake is named, with its line" {
+  expect problem_with("bolt A") == "5: expected material, section, joint, beam, support or load"
+  expect problem_with("joint C 1 2") == "5: expected joint NAME X Y Z"
+  expect problem_with("joint C 1 2,5 3") == "5: 2,5 isn't a number"
+  expect problem_with("joint C 1 nan 3") == "5: nan isn't a number"
+  expect problem_with("joint A 1 2 3") == "5: there's already a joint named A"
+  expect problem_with("material ash 0 1") == "5: 0 isn't above zero"
+  expect problem_with("section rod round -20") == "5: -20 isn't above zero"
+  expect problem_with("beam b A C oak post") == "5: no joint named C is defined above this line"
+  expect problem_with("beam b A A oak post") == "5: both ends of b are in the same place"
+  expect problem_with("beam b A Brücke oak post glued")
+    == "5: expected beam NAME START END MATERIAL SECTION [pinned]"
+  expect problem_with("beam b A Brücke oak post\nbeam b A Brücke oak post")
+    == "6: there's already a beam named b"
+  expect problem_with("support A") == "5: expected support JOINT DIRECTION..."
+  expect problem_with("load A down 3") == "5: down isn't x, y, z, rx, ry or rz"
+}
