@@ -1,4 +1,5 @@
 // Reads a design from the text that README.md describes.
+import ./beams
 import ./design { Beam, Design, Direction, Joint, Material, Section }
 import ./sections
 
@@ -96,6 +97,10 @@ fn Reader.read_line(edit self, words: [Str]) {
 fn Reader.add_beam(edit self, take beam: Beam) {
   if @design.joints[beam.start].position == @design.joints[beam.end].position {
     fail Problem { text: "both ends of {beam.name} are in the same place" }
+  }
+
+  if not beams.is_computable(@design, beam) {
+    fail Problem { text: "{beam.name} is too large or too small to calculate" }
   }
 
   @beams.define(beam.name, @design.beams.size)

@@ -45,6 +45,8 @@ test "each mistake is named, with its line" {
     == "5: expected beam NAME START END MATERIAL SECTION [pinned]"
   expect problem_with("beam b A Brücke oak post\nbeam b A Brücke oak post")
     == "6: there's already a beam named b"
+  expect problem_with("joint C 1e200 0 0\nbeam b A C oak post")
+    == "6: b is too large or too small to calculate"
   expect problem_with("support A") == "5: expected support JOINT DIRECTION..."
   expect problem_with("load A down 3") == "5: down isn't x, y, z, rx, ry or rz"
 }

@@ -1,0 +1,132 @@
+// The mechanics of one straight, elastic beam, with shear deformation (Timoshenko's beam).
+//
+// A beam resists six independent ways of being deformed, each like a spring of its own. Its
+// stiffness coefficients and its forces both follow from those springs.
+import arrays
+import ./design { Beam, Design }
+
+type Vector = [F64; 3]
+
+// A value for each Direction at a beam's start, and then for each at its end.
+pub type EndValues = [F64; 12]
+
+// The spring's stretch is the sum of the ends' movements, each multiplied by its weight.
+pub data Spring { stiffness: F64, weights: EndValues }
+
+// Bending in one plane. `arc` is the curve that a constant moment makes, and `sway` is the S-shape
+// that shear makes.
+type Bending { arc: Spring, sway: Spring }
+
+type Springs { length: F64, stretch: Spring, twist: Spring, sideways: Bending, upright: Bending }
+
+// A moment is positive if it stretches the side that faces down the beam's own y or z axis, as
+// sagging does. The shear is the moment's rate of change from the start to the end.
+pub data PlaneForces { shear: F64 = 0.0, start_moment: F64 = 0.0, end_moment: F64 = 0.0 }
+
+// `axial` is positive in tension.
+pub data Forces {
+  axial: F64,
+  torsion: F64 = 0.0,
+  sideways: PlaneForces = PlaneForces {},
+  upright: PlaneForces = PlaneForces {},
+}
+
+// The springs through which the beam acts on its joints.
+pub fn springs(design: Design, beam: Beam) -> List<Spring> {
+  Springs { stretch, twist, sideways, upright, .. } = rigid_springs(design, beam)
+  if beam.is_pinned { return [stretch] }
+  [stretch, twist, sideways.arc, sideways.sway, upright.arc, upright.sway]
+}
+
+// Whether the beam's numbers leave room for their products in floating point. Any real beam's do.
+pub fn is_computable(design: Design, beam: Beam) -> Bool {
+  1e-50 < rigid_springs(design, beam).length < 1e50
+    and springs(design, beam).all(spring => 1e-50 < spring.stiffness < 1e50)
+}
+
+pub fn forces(design: Design, beam: Beam, movement: EndValues) -> Forces {
+  rigid = rigid_springs(design, beam)
+  axial = rigid.stretch.force(movement)
+  if beam.is_pinned { return Forces { axial } }
+  Forces {
+    axial,
+    torsion: rigid.twist.force(movement),
+    sideways: rigid.sideways.forces(rigid.length, movement),
+    upright: rigid.upright.forces(rigid.length, movement),
+  }
+}
+
+pub fn Spring.force(self, movement: EndValues) -> F64 {
+  var stretch = 0.0
+  for index, weight in @weights { stretch += weight * movement[index] }
+  @stiffness * stretch
+}
+
+fn Bending.forces(self, length: F64, movement: EndValues) -> PlaneForces {
+  middle = @arc.force(movement)
+  rise = @sway.force(movement)
+  PlaneForces { shear: 2.0 * rise / length, start_moment: middle - rise, end_moment: middle + rise }
+}
+
+fn rigid_springs(design: Design, beam: Beam) -> Springs {
+  (start, end) = (design.joints[beam.start].position, design.joints[beam.end].position)
+  span: Vector = [end[0] - start[0], end[1] - start[1], end[2] - start[2]]
+  length = norm(span)
+  along = scaled(span, 1.0 / length)
+
+  // A beam's width is level. A vertical beam's width runs along y, so its depth runs along x.
+  is_vertical = along[0].abs() < 1e-6 and along[1].abs() < 1e-6
+  level = cross(if is_vertical { [1.0, 0.0, 0.0] } else { [0.0, 0.0, 1.0] }, along)
+  across = scaled(level, 1.0 / norm(level))
+
+  Beam { material, section, .. } = beam
+  Springs {
+    length,
+    stretch: Spring {
+      stiffness: material.elastic_modulus * section.area / length,
+      weights: end_values(scaled(along, -1.0), zero, along, zero),
+    },
+    twist: Spring {
+      stiffness: material.shear_modulus * section.torsion_constant / length,
+      weights: end_values(zero, scaled(along, -1.0), zero, along),
+    },
+    sideways: bending(beam, length, section.inertia_z, along, across),
+    upright: bending(beam, length, section.inertia_y, along, cross(along, across)),
+  }
+}
+
+// The springs that resist a deflection in the direction `toward`.
+fn bending(beam: Beam, length: F64, inertia: F64, along: Vector, toward: Vector) -> Bending {
+  flexural = beam.material.elastic_modulus * inertia / length
+  shear_ratio = 12.0 * flexural / (beam.material.shear_modulus * beam.section.shear_area * length)
+  axis = cross(along, toward)
+  Bending {
+    arc: Spring { stiffness: flexural, weights: end_values(zero, scaled(axis, -1.0), zero, axis) },
+    sway: Spring {
+      stiffness: 3.0 * flexural / (1.0 + shear_ratio),
+      weights: end_values(scaled(toward, 2.0 / length), axis, scaled(toward, -2.0 / length), axis),
+    },
+  }
+}
+
+const zero: Vector = [0.0; 3]
+
+fn end_values(
+  start_shift: Vector,
+  start_turn: Vector,
+  end_shift: Vector,
+  end_turn: Vector,
+) -> EndValues {
+  parts = [start_shift, start_turn, end_shift, end_turn]
+  var values = [0.0; 12]
+  for index in 0..12 { values[index] = parts[index / 3][index % 3] }
+  values
+}
+
+fn scaled(vector: Vector, factor: F64) -> Vector { arrays.map(vector, part => part * factor) }
+
+fn norm(vector: Vector) -> F64 { vector.sum(part => part * part).sqrt() }
+
+fn cross(a: Vector, b: Vector) -> Vector {
+  [a[1] * b[2] - a[2] * b[1], a[2] * b[0] - a[0] * b[2], a[0] * b[1] - a[1] * b[0]]
+}

@@ -1,0 +1,66 @@
+import ./design_file
+
+// A beam from the origin to `end`, with E = 1e7 kN/m², G = 5e5 kN/m² and a section of 0.1 × 0.3 m.
+fn one_beam(end: Str, ending: Str = "") -> Design {
+  design_file.parse(
+    "material m 10000 500\nsection s rectangle 100 300\njoint A 0 0 0\njoint B {end}\n"
+      + "beam b A B m s {ending}"
+  ) catch e {
+    panic("{e.problem}")
+  }
+}
+
+fn coefficient(design: Design, row: Int, column: Int) -> F64 {
+  springs(design, design.beams[0])
+    .sum(spring => spring.stiffness * spring.weights[row] * spring.weights[column])
+}
+
+test "a level beam has the textbook's coefficients" {
+  design = one_beam("2 0 0")
+  expect coefficient(design, 0, 6).is_near(-1e7 * 0.03 / 2.0, 1e-9)
+  expect coefficient(design, 3, 3)
+    .is_near(5e5 * design.beams[0].section.torsion_constant / 2.0, 1e-9)
+
+  for (shift, turn, inertia, sign) in [(1, 5, 2.5e-5, 1.0), (2, 4, 2.25e-4, -1.0)] {
+    phi = 12.0 * 1e7 * inertia / (5e5 * 0.025 * 4.0)
+    unit = 1e7 * inertia / (1.0 + phi)
+    expect coefficient(design, shift, shift).is_near(12.0 * unit / 8.0, 1e-9)
+    expect coefficient(design, shift, turn).is_near(sign * 6.0 * unit / 4.0, 1e-9)
+    expect coefficient(design, turn, turn).is_near((4.0 + phi) * unit / 2.0, 1e-9)
+    expect coefficient(design, turn, turn + 6).is_near((2.0 - phi) * unit / 2.0, 1e-9)
+  }
+}
+
+test "a post's depth runs along x" {
+  (post, level) = (one_beam(each("0 0 2", "0 0 -2", "1e-16 1e-16 2")), one_beam("2 0 0"))
+  expect coefficient(post, 0, 0).is_near(coefficient(level, 2, 2), 1e-9)
+  expect coefficient(post, 1, 1).is_near(coefficient(level, 1, 1), 1e-9)
+}
+
+test "a pinned beam only resists stretching" {
+  design = one_beam("2 0 0", "pinned")
+  for index in 0..12 {
+    expect (coefficient(design, index, index) > 0.0) == (index % 6 == 0)
+  }
+}
+
+test "moving a whole beam strains nothing" (end: [i8; 3], shift: [i8; 3], turn: [i8; 3]) {
+  if end == [0, 0, 0] { return }
+  design = one_beam("{end[0]} {end[1]} {end[2]}")
+  (start_shift, rotation) = (arrays.map(shift, n => F64(n)), arrays.map(turn, n => F64(n)))
+  var end_shift = cross(rotation, design.joints[1].position)
+  for axis in 0..3 { end_shift[axis] += start_shift[axis] }
+
+  movement = end_values(start_shift, rotation, end_shift, rotation)
+  for spring in springs(design, design.beams[0]) {
+    expect spring.force(movement).abs() < 1e-9 * spring.stiffness
+  }
+}
+
+test "tension and sagging are positive" {
+  design = one_beam("2 0 0")
+  movement = end_values(zero, [0.0, 0.001, 0.0], [0.001, 0.0, 0.0], [0.0, -0.001, 0.0])
+  found = forces(design, design.beams[0], movement)
+  expect found.axial.is_near(150.0, 1e-9)
+  expect found.upright.start_moment.is_near(2.25, 1e-9) and found.upright.shear == 0.0
+}
