@@ -23,10 +23,6 @@ pub type State = assembled | factored
 
 pub data Block { shape: Shape, state: State, columns: List<Column> }
 
-pub fn Block.zeros(shape: Shape) -> Block {
-  Block { shape, state: :assembled, columns: List.filled(shape.width(), [0.0; height]) }
-}
-
 // The columns from `start` up to `end`, which are positions in the whole table.
 pub fn Block.columns_between(self, start: Int, end: Int) -> [Column] {
   @columns[start - @shape.first_column..end - @shape.first_column]

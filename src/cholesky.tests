@@ -30,14 +30,14 @@ fn plain_factor(take table: Table) -> Table {
 }
 
 fn cut_block(table: Table, shape: Shape) -> Block {
-  var block = Block.zeros(shape)
-  for at, edit column in block.columns {
+  var columns = List.filled(shape.width(), [0.0; height])
+  for at, edit column in columns {
     for row in 0..height {
       column[row] = table[shape.first_row() + row][shape.first_column + at]
     }
   }
 
-  block
+  Block { shape, state: :assembled, columns }
 }
 
 fn factor_by_blocks(table: Table, first_columns: [Int]) -> List<Block> {

@@ -38,4 +38,9 @@ pub data Beam {
   is_pinned: Bool,  // A beam that's pinned at both ends only pulls or pushes.
 }
 
+// Values at a beam's ends come in twelves: six for its start, and six for its end.
+pub fn Beam.joint_at(self, position: Int) -> Size {
+  if position < 6 { @start } else { @end }
+}
+
 pub data Design { joints: List<Joint> = [], beams: List<Beam> = [] }

@@ -1,0 +1,153 @@
+// Gives each of a design's unknown movements an equation, and builds the stiffness table's blocks.
+import arrays
+import ./beams
+import ./blocks { Block, Shape, height }
+import ./design { Beam, Design, Direction }
+
+pub data Unknown { joint: Size, direction: Direction }
+
+// A value for each joint of the design, by Direction.
+pub type JointValues = List<[F64; 6]>
+
+pub type Equations {
+  pub readonly design: Design,
+  pub readonly unknowns: List<Unknown>,  // by equation
+  pub readonly shapes: List<Shape> = [],
+  numbers: List<[Int?; 6]>,  // each joint's equations, by Direction
+  beams_by_block: List<List<Size>> = [],
+  joint_stiffness: JointValues,
+}
+
+pub fn Equations.new(take design: Design) -> Equations {
+  unknowns = find_unknowns(design)
+  var numbers: List<[Int?; 6]> = List.filled(design.joints.size, [none; 6])
+  for equation, unknown in unknowns { numbers[unknown.joint][Int(unknown.direction)] = equation }
+
+  joint_stiffness = find_joint_stiffness(design)
+  var equations = Equations { design, unknowns, numbers, joint_stiffness }
+  equations.cut_into_blocks()
+  equations
+}
+
+// A joint that only has pinned beams has no angle to find. If a moment acts on it anyway, it gets
+// an equation with no stiffness, so that the structure is found to be unstable.
+fn find_unknowns(design: Design) -> List<Unknown> {
+  var is_rigid = List.filled(design.joints.size, false), unknowns = List<Unknown>()
+  for beam in design.beams {
+    if not beam.is_pinned { (is_rigid[beam.start], is_rigid[beam.end]) = (true, true) }
+  }
+
+  for index in order_along_span(design) {
+    joint = design.joints[index]
+    for at, direction in Direction.all {
+      is_needed = not direction.is_rotation or is_rigid[index] or joint.load[at] != 0.0
+      if is_needed and not joint.is_held[at] { unknowns.push(Unknown { joint: index, direction }) }
+    }
+  }
+
+  unknowns
+}
+
+// Neighbors get nearby equations, which keeps the blocks narrow. The order mustn't depend on the
+// beams, or changing one would renumber the table and spoil every block.
+fn order_along_span(design: Design) -> List<Size> {
+  extents = [0, 1, 2].map(axis => {
+    places = design.joints.map(joint => joint.position[axis])
+    (places.max() else 0.0) - (places.min() else 0.0)
+  })
+
+  span = extents.find_max_by(extent => extent) else panic("there are three axes")
+  List.filled_by(design.joints.size, index => Size(index)).sorted_by(index => {
+    position = design.joints[index].position
+    (position[span], position[(span + 1) % 3], position[(span + 2) % 3])
+  })
+}
+
+// Each joint's stiffness, added up over its three shifts and over its three turns. Unlike a single
+// coefficient, such a total doesn't depend on which way the axes point.
+fn find_joint_stiffness(design: Design) -> JointValues {
+  var totals = List.filled(design.joints.size, [0.0; 6])
+  for beam in design.beams {
+    for spring in beams.springs(design, beam) {
+      for at, weight in spring.weights {
+        first = at % 6 / 3 * 3
+        for edit total in totals[beam.joint_at(at)][first..first + 3] {
+          total += spring.stiffness * weight * weight
+        }
+      }
+    }
+  }
+
+  totals
+}
+
+fn Equations.cut_into_blocks(edit self) {
+  count = @unknowns.size.ceil_div(height)
+  var first_columns = List.filled_by(count, index => index * height)
+  @beams_by_block = List.filled(count, List<Size>())
+  for index, beam in @design.beams {
+    rows = @numbers_at_ends(beam).filter_map(number => number)
+    lowest = rows.min() else continue
+    for row in rows {
+      block = row / height
+      first_columns[block] = min(first_columns[block], lowest)
+      if @beams_by_block[block].last() != index { @beams_by_block[block].push(index) }
+    }
+  }
+
+  @shapes = List.filled_by(count, index => Shape { index, first_column: first_columns[index] })
+}
+
+fn Equations.numbers_at_ends(self, beam: Beam) -> [Int?; 12] {
+  arrays.filled_by(at => @numbers[beam.joint_at(at)][at % 6])
+}
+
+// The table's rows. The last block is filled up with equations that say 1 × x = 0.
+pub fn Equations.size(self) -> Int { @shapes.size * height }
+
+pub fn Equations.assemble(self, index: Int) -> Block {
+  claim result.state is :assembled and result.shape == @shapes[index]
+
+  shape = @shapes[index]
+  top = shape.first_row()
+  var columns = List.filled(shape.width(), [0.0; height])
+  for row in max(top, @unknowns.size)..top + height {
+    columns[row - shape.first_column][row - top] = 1.0
+  }
+
+  for beam_index in @beams_by_block[index] {
+    beam = @design.beams[beam_index]
+    numbers = @numbers_at_ends(beam)
+    springs = beams.springs(@design, beam)
+    for i, row_number in numbers {
+      row = row_number else continue
+      if row / height != index { continue }
+      for j, column_number in numbers {
+        if column_number is some(column) and column <= row {
+          columns[column - shape.first_column][row - top] += springs.sum(
+            spring => spring.stiffness * spring.weights[i] * spring.weights[j]
+          )
+        }
+      }
+    }
+  }
+
+  Block { shape, state: :assembled, columns }
+}
+
+// How stiff the equation's joint is, as a yardstick for what counts as next to nothing there.
+pub fn Equations.yardstick(self, equation: Int) -> F64 {
+  unknown = @unknowns.get(equation) else return 1.0
+  @joint_stiffness[unknown.joint][Int(unknown.direction)]
+}
+
+pub fn Equations.loads(self) -> List<F64> {
+  var loads = @unknowns.map(unknown => @design.joints[unknown.joint].load[Int(unknown.direction)])
+  loads.grow_to(@size(), 0.0)
+  loads
+}
+
+// Spreads a value for each equation over the joints, with zeros where there's no equation.
+pub fn Equations.by_joint(self, values: [F64]) -> JointValues {
+  @numbers.map(numbers => arrays.map(numbers, number => number.map(at => values[at]) else 0.0))
+}

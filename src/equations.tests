@@ -1,0 +1,63 @@
+import ./samples { cantilever, equations_of, random_frame, timber }
+
+fn names(equations: Equations) -> Text {
+  equations.unknowns
+    .map(unknown => "{equations.design.joints[unknown.joint].name}.{unknown.direction.name}")
+    .join(" ")
+}
+
+test "equations run along the span, and leave out what's held or pinned" {
+  equations = equations_of("""
+    {timber}joint far 0 9 0
+    joint near 1 0 0
+    joint middle 0 4 0
+    beam a near middle glulam deck
+    beam b middle far glulam deck pinned
+    support near x y z rx rz
+    support middle x z rx ry
+    load far rz 1
+    """)
+  expect names(equations) == "near.ry middle.y middle.rz far.x far.y far.z far.rz"
+  expect equations.loads()[..8] == [0.0, 0.0, 0.0, 0.0, 0.0, 0.0, 1.0, 0.0]
+}
+
+test "a girder's blocks reach back by one joint" {
+  expect equations_of(cantilever(20)).shapes.map(shape => shape.first_column) == [0, 42, 90]
+}
+
+test "a design with nothing to find has no blocks" {
+  expect equations_of(each("", "joint A 0 0 0\nsupport A x y z")).shapes.is_empty()
+}
+
+// The coefficient that joins two unknowns, found by asking every beam.
+fn plain_coefficient(design: Design, row: Unknown, column: Unknown) -> F64 {
+  var total = 0.0
+  for beam in design.beams {
+    ends = [beam.start, beam.end]
+    i = ends.find(row.joint) else continue
+    j = ends.find(column.joint) else continue
+    total += beams.springs(design, beam).sum(spring => {
+      spring.stiffness * spring.weights[6 * i + Int(row.direction)]
+        * spring.weights[6 * j + Int(column.direction)]
+    })
+  }
+
+  total
+}
+
+test "the blocks hold every coefficient of the lower triangle" {
+  equations = equations_of(random_frame(each(0..6), 22))
+  for index, shape in equations.shapes {
+    block = equations.assemble(index)
+    for row in shape.first_row()..min(shape.first_row() + height, equations.unknowns.size) {
+      for column in 0..=row {
+        found = if column < shape.first_column { 0.0 } else { block.column(column)[row % height] }
+        expect found == plain_coefficient(
+          equations.design,
+          equations.unknowns[row],
+          equations.unknowns[column],
+        )
+      }
+    }
+  }
+}

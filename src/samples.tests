@@ -1,0 +1,56 @@
+// Designs that several modules' tests use.
+import random
+import ./design { Design }
+import ./design_file
+import ./equations { Equations }
+
+// E is 1e7 kN/m² and G is 5e5 kN/m². `deck` has an area of 0.03 m² and an inertia of 2.25e-4 m⁴.
+pub const timber = """
+  material glulam 10000 500
+  section deck rectangle 100 300
+  section heavy rectangle 200 400
+
+  """
+
+pub fn design_of(text: Str) -> Design {
+  design_file.parse(text) catch e { panic("{e.problem}") }
+}
+
+pub fn equations_of(text: Str) -> Equations { Equations(design_of(text)) }
+
+// A straight girder along x with no supports, from J0 to J{beams}. Beam Bn ends at Jn.
+pub fn girder(beams: Int, beam_length: F64 = 0.25) -> Text {
+  var text = "{timber}joint J0 0 0 0\n"
+  for n in 1..=beams {
+    text.add("joint J{n} {F64(n) * beam_length} 0 0\nbeam B{n} J{n - 1} J{n} glulam deck\n")
+  }
+
+  text
+}
+
+// A girder that's clamped at J0, and has 1 kN at its tip. Every eight beams fill one block.
+pub fn cantilever(beams: Int) -> Text {
+  "{girder(beams)}support J0 x y z rx ry rz\nload J{beams} z -1\n"
+}
+
+// A stable, irregular frame, whose joints are listed in no useful order. Beam Bn joins Jn rigidly
+// to an earlier joint, and the braces join any two.
+pub fn random_frame(seed: Int, joints: Int) -> Text {
+  var rng = random.new(seed), text = copy timber
+  for n in 0..joints {
+    text.add("joint J{n} {rng.float() * 12.0} {rng.float() * 3.0} {rng.float() * 3.0}\n")
+    text.add("load J{n} {["x", "y", "z", "rx", "ry", "rz"][rng.below(6)]} {rng.between(-5, 5)}\n")
+    if n == 0 { continue }
+
+    text.add("beam B{n} J{rng.below(n)} J{n} glulam deck\n")
+    if rng.chance(0.4) {
+      text.add("beam brace{n} J{n} J{rng.below(n)} glulam deck pinned\n")
+    }
+
+    if rng.chance(0.2) {
+      text.add("support J{n} {["z", "x y z", "ry"][rng.below(3)]}\n")
+    }
+  }
+
+  "{text}support J0 x y z rx ry rz\n"
+}
