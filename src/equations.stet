@@ -1,8 +1,13 @@
 // Gives each of a design's unknown movements an equation, and builds the stiffness table's blocks.
 import arrays
 import ./beams
-import ./blocks { Block, Shape, height }
+import ./blocks { Block, Column, Shape, height }
 import ./design { Beam, Design, Direction }
+
+// Rounding leaves about 1e-16 of a joint's stiffness where there's really none. A structure that
+// resists some movement with less than this share counts as unstable, since its figures would have
+// fewer than four good digits.
+pub const least_stiffness_share = 1e-12
 
 pub data Unknown { joint: Size, direction: Direction }
 
@@ -139,6 +144,10 @@ pub fn Equations.assemble(self, index: Int) -> Block {
 pub fn Equations.yardstick(self, equation: Int) -> F64 {
   unknown = @unknowns.get(equation) else return 1.0
   @joint_stiffness[unknown.joint][Int(unknown.direction)]
+}
+
+pub fn Equations.least_pivots(self, index: Int) -> Column {
+  arrays.filled_by(row => least_stiffness_share * @yardstick(index * height + row))
 }
 
 pub fn Equations.loads(self) -> List<F64> {

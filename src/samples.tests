@@ -1,5 +1,7 @@
 // Designs that several modules' tests use.
 import random
+import ./blocks { Block }
+import ./cholesky
 import ./design { Design }
 import ./design_file
 import ./equations { Equations }
@@ -17,6 +19,17 @@ pub fn design_of(text: Str) -> Design {
 }
 
 pub fn equations_of(text: Str) -> Equations { Equations(design_of(text)) }
+
+// Factors the whole table from scratch, with no file.
+pub fn factor_in_memory(equations: Equations) -> List<Block> {
+  var done = List<Block>()
+  for index in 0..equations.shapes.size {
+    block = cholesky.update(equations.assemble(index), equations.least_pivots(index), i => done[i])
+    done.push(block)
+  }
+
+  done
+}
 
 // A straight girder along x with no supports, from J0 to J{beams}. Beam Bn ends at Jn.
 pub fn girder(beams: Int, beam_length: F64 = 0.25) -> Text {
