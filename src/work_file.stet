@@ -1,0 +1,155 @@
+// The one file in which the table is built and factored:
+//
+//   a header page | a record for each block, in order | the stage, while a run is unfinished
+//
+// The file has no cursor or counter that could disagree with the blocks. Each record says for
+// itself how far it has come, and which design it's good for.
+import io
+import system { Disk }
+import ./blocks { Block, Shape, State }
+import ./equations { Equations }
+import ./fingerprints { Fingerprint }
+import ./records { page_size }
+
+// Raise the number if the records or the arithmetic change, so that old blocks aren't built on.
+const header = "bridge work file, format 1\n"
+
+// A run that has just been killed may hold its lock for a moment.
+const lock_wait = 2s
+
+pub table Refusal | message: Str {
+  foreign         | "this isn't a work file of this program, so it's left alone"
+  in_use          | "another run is using the work file"
+  changed         | "the work file was changed or damaged during this run, so run it again"
+}
+
+type Slot { shape: Shape, fingerprint: Fingerprint, offset: Int }
+
+pub type WorkFile { file: io.File, slots: List<Slot>, stage_offset: Int }
+
+// Opens or creates the file, and locks it until it's dropped.
+pub fn open(path: Path, equations: Equations) -> WorkFile {
+  var slots = List<Slot>(), offset = page_size
+  for index, fingerprint in fingerprints.of_blocks(equations) {
+    shape = equations.shapes[index]
+    slots.push(Slot { shape, fingerprint, offset })
+    offset += records.size(shape)
+  }
+
+  file = io.open_to_write(path)
+  file.lock(wait: lock_wait) catch io.Error { reason: :busy, .. } { fail Refusal.in_use }
+  if file.read_exact(0, header.size) is some(start) and start == header.bytes {
+    // A killed run's last write may only be in memory, and this run is about to rely on it.
+    sync(file, unsynced_from: 0)
+  } else if is_unwritten(file) {
+    write_durably(file, 0, header)
+  } else {
+    fail Refusal.foreign
+  }
+
+  WorkFile { file, slots, stage_offset: offset }
+}
+
+// Whether the file is empty, or holds what a power cut left of its header.
+fn is_unwritten(file: io.File) -> Bool {
+  if file.size() > header.size { return false }
+  for at, byte in file.read_all() {
+    if byte != 0 and byte != header.get(at) { return false }
+  }
+
+  true
+}
+
+// The state of the block in its own place. It's none if that's missing, torn or another design's.
+pub fn WorkFile.stored_state(self, index: Int) -> State? {
+  slot = @slots[index]
+  record = try @file.read_exact(slot.offset, records.size(slot.shape))
+  records.state_of(record, slot.shape, slot.fingerprint)
+}
+
+// The factored block that's whole in the stage, if it's one of this design's.
+pub fn WorkFile.staged_block(self) -> Block? {
+  largest = try @slots.map(slot => records.size(slot.shape)).max()
+  var stage = List.filled(largest, u8(0))
+  size = @file.read_at(@stage_offset, edit stage)
+  for slot in @slots {
+    record = stage[..size].first_items(records.size(slot.shape))
+    if records.decode(record, slot.shape, slot.fingerprint) is some(block)
+        and block.state is :factored {
+      return block
+    }
+  }
+
+  none
+}
+
+// Reads a block that the caller knows to be in this state.
+pub fn WorkFile.read(self, index: Int, state: State) -> Block {
+  claim if succeeds { result.state == state }
+
+  slot = @slots[index]
+  record = @file.read_exact(slot.offset, records.size(slot.shape)) else fail Refusal.changed
+  block = records.decode(record, slot.shape, slot.fingerprint) else fail Refusal.changed
+  if block.state != state { fail Refusal.changed }
+  block
+}
+
+// Writes these blocks' coefficients, in rising order. They need no staging, since writing them
+// again gives the same bytes.
+pub fn WorkFile.assemble(self, equations: Equations, indexes: [Int]) {
+  first = indexes.first() else return
+  for index in indexes {
+    slot = @slots[index]
+    @file.write_at(slot.offset, records.encode(equations.assemble(index), slot.fingerprint))
+  }
+
+  sync(@file, unsynced_from: @slots[first].offset)
+}
+
+// Replaces a block's coefficients with the result of its update. At every moment, the disk has
+// either the whole coefficients or the whole result.
+pub fn WorkFile.commit(self, block: Block) {
+  // Nothing is overwritten until the same bytes are safe in the stage.
+  claim before write_durably(_, offset, bytes) {
+    offset == @stage_offset or write_durably(offset: @stage_offset, bytes: bytes) returned _
+  }
+
+  slot = @slots[block.shape.index]
+  record = records.encode(block, slot.fingerprint)
+  write_durably(@file, @stage_offset, record)
+  write_durably(@file, slot.offset, record)
+}
+
+// Finishes a commit that was interrupted, by copying the staged block to its place.
+pub fn WorkFile.restore(self, staged: Block) {
+  slot = @slots[staged.shape.index]
+  write_durably(@file, slot.offset, records.encode(staged, slot.fingerprint))
+}
+
+// Removes the stage, and what a larger design left behind, so that the file's bytes don't depend on
+// its history.
+pub fn WorkFile.trim(self) {
+  if @file.size() <= @stage_offset { return }
+  @file.resize(@stage_offset)
+  sync(@file, unsynced_from: @stage_offset)
+}
+
+fn write_durably(file: io.File, offset: Int, bytes: [u8]) {
+  claim if succeeds { io.File.write_at(at: offset, data: bytes) returned _ }
+  claim if succeeds {
+    after io.File.write_at returned _ { io.File.sync returned _ }
+  }
+
+  file.write_at(offset, bytes)
+  sync(file, unsynced_from: offset)
+}
+
+// After a failed sync, Linux still reads back the bytes that it has lost, and no later sync saves
+// them. So they're cut off, or the next run would take them for finished work.
+fn sync(file: io.File, unsynced_from: Int) {
+  file.sync() catch error {
+    // If this fails too, the checksums will show the loss once the bytes have left memory.
+    _ = Disk.truncate_and_reopen(file.handle, unsynced_from)
+    fail error
+  }
+}

@@ -1,0 +1,79 @@
+import system { FakeDisk }
+import ./samples { cantilever, equations_of, factor_in_memory }
+
+with Fs, Disk, FileInfo, FileControl = FakeDisk.new()
+
+fn states(work: WorkFile) -> List<State?> {
+  work.slots.map(slot => work.stored_state(slot.shape.index))
+}
+
+test "a block is assembled, and then replaced through the stage" {
+  equations = equations_of(cantilever(16))
+  work = open("work", equations)
+  expect states(work) == [none, none]
+
+  work.assemble(equations, [0, 1])
+  expect work.read(1, :assembled) == equations.assemble(1)
+  expect work.staged_block() is none
+
+  factored = factor_in_memory(equations)[0]
+  work.commit(factored)
+  expect states(work) == [:factored, :assembled]
+  expect work.read(0, :factored) == factored and work.staged_block() == factored
+  expect work.read(0, :assembled) fails Refusal.changed
+
+  work.trim()
+  expect work.staged_block() is none and Fs.files["work"].size == work.stage_offset
+}
+
+test "a power cut during a commit leaves the whole coefficients or the whole result" {
+  equations = equations_of(cantilever(16))
+  factored = factor_in_memory(equations)[0]
+  {
+    work = open("work", equations)
+    work.assemble(equations, [0, 1])
+    Disk.power_loss_after = each(0..5)
+    work.commit(factored) catch _ {}
+  }
+
+  Disk.restart(each(0..10))
+  reopened = open("work", equations)
+  if reopened.stored_state(0) is none {
+    expect reopened.staged_block() == factored
+    reopened.restore(factored)
+    expect reopened.read(0, :factored) == factored
+  }
+
+  expect reopened.stored_state(1) == :assembled
+}
+
+test "what a failed sync lost isn't left to look finished" {
+  equations = equations_of(cantilever(16))
+  {
+    work = open("work", equations)
+    Disk.failing_syncs = 1
+    expect work.assemble(equations, [0, 1]) fails io.Error { .. }
+  }
+
+  expect states(open("work", equations)) == [none, none]
+}
+
+test "someone else's file is left alone" {
+  contents = each("x", "joint A 0 0 0\n".repeat(9), "bridge work file, format 2\n", "\0".repeat(99))
+  Fs.files["notes"] = copy contents.bytes
+  expect open("notes", equations_of(cantilever(1))) fails Refusal.foreign
+  expect Fs.files["notes"] == contents.bytes
+}
+
+test "a header that was cut short is written again" {
+  Fs.files["work"] = copy each("", "bridge wo", "\0\0\0\0").bytes
+  _ = open("work", equations_of(cantilever(1)))
+  expect Fs.files["work"] == header.bytes
+}
+
+test "only one run has the file at a time" {
+  equations = equations_of(cantilever(1))
+  first = open("work", equations)
+  expect open("work", equations) fails Refusal.in_use
+  first.trim()
+}
