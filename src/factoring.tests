@@ -1,0 +1,144 @@
+import io
+import system { FakeDisk }
+import ./fingerprints
+import ./records
+import ./samples { cantilever, equations_of, factor_in_memory, random_frame }
+
+with Fs, Disk, FileInfo, FileControl = FakeDisk.new()
+
+// One run of the program's factoring. It returns the blocks that it found unfinished.
+fn run(path: Path, design: Str, most: Size? = none) -> List<Int> {
+  equations = equations_of(design)
+  work = work_file.open(path, equations)
+  states = recover(work, equations)
+  _ = advance(work, equations, states, most)
+  unfinished(states)
+}
+
+fn expect_same_as_fresh(design: Str) {
+  io.remove("fresh")
+  _ = run("fresh", design)
+  expect Fs.files["work"] == Fs.files["fresh"]
+}
+
+test "the file ends up holding the factor" {
+  design = random_frame(4, 30)
+  equations = equations_of(design)
+  expect run("work", design) == [0, 1, 2, 3]
+
+  work = work_file.open("work", equations)
+  for index, block in factor_in_memory(equations) { expect work.read(index, :factored) == block }
+}
+
+test "a finished file isn't written again" {
+  _ = run("work", cantilever(20))
+  writes = Disk.write_at.calls.size
+  expect run("work", cantilever(20)).is_empty() and Disk.write_at.calls.size == writes
+}
+
+test "each installment starts where the last one stopped" {
+  design = cantilever(30)
+  expect run("work", design, most: 0) == [0, 1, 2, 3]
+  expect run("work", design, most: 1) == [0, 1, 2, 3]
+  expect run("work", design, most: 2) == [1, 2, 3]
+  expect run("work", design, most: 2) == [3]
+  expect_same_as_fresh(design)
+}
+
+test "after a change, only the blocks that it affects are redone" {
+  design = cantilever(32)
+  (changed, redone) = each(
+    (design.replace("J20 glulam deck", "J20 glulam heavy"), "[2, 3]"),
+    ("{design}beam stay J2 J12 glulam deck pinned", "[0, 1, 2, 3]"),
+    ("{design}load J5 y 3", "[]"),
+    (cantilever(41), "[3, 4, 5]"),
+    (cantilever(12), "[1]"),
+  )
+
+  _ = run("work", design)
+  expect "{run("work", changed)}" == redone
+  expect_same_as_fresh(changed)
+}
+
+test "a finished span beyond the change is kept" {
+  design = "{cantilever(33)}support J17 x y z rx ry rz\n"
+  changed = design.replace("J2 glulam deck", "J2 glulam heavy")
+  _ = run("work", design)
+  expect run("work", changed) == [0, 1]
+  expect_same_as_fresh(changed)
+}
+
+test "a damaged block is the only one that's redone" {
+  _ = run("work", cantilever(24))
+  Fs.files["work"][Fs.files["work"].size / 2] ^= 1
+  expect run("work", cantilever(24)) == [1]
+  expect_same_as_fresh(cantilever(24))
+}
+
+test "a table that can't be factored stops at the same bytes each time" {
+  design = "{cantilever(20)}joint loose 3.1 0 0\n"
+  expect run("work", design) fails cholesky.WeakPivot { equation: 72 }
+  first = copy Fs.files["work"]
+  expect run("work", design) fails cholesky.WeakPivot { equation: 72 }
+  expect Fs.files["work"] == first
+}
+
+// The blocks whose factored records have been written in their places or in the stage.
+fn records_written(equations: Equations, to_stage: Bool) -> List<Int> {
+  stage = records.page_size + equations.shapes.sum(shape => records.size(shape))
+  prints = fingerprints.of_blocks(equations)
+  Disk.write_at.calls
+    .filter(call => call.result is :done and (call.args.at == stage) == to_stage)
+    .filter_map(call => equations.shapes.find_where(shape => {
+      records.state_of(call.args.data, shape, prints[shape.index]) == :factored
+    }))
+}
+
+test "however often the power fails, no update is repeated once it has touched its block" {
+  design = cantilever(16)
+  equations = equations_of(design)
+  for changes in [each(0..18), each(0, 2, 3, 4, 6)] {
+    touched = records_written(equations, to_stage: false)
+    staged_before = records_written(equations, to_stage: true).size
+    Disk.power_loss_after = changes
+    _ = run("work", design) catch _ { [] }
+    expect records_written(equations, to_stage: true)[staged_before..]
+      .all(index => not touched.has(index))
+    Disk.restart(changes + each(0, 5))
+  }
+
+  touched = records_written(equations, to_stage: false)
+  expect run("work", design).all(index => not touched.has(index))
+  expect_same_as_fresh(design)
+}
+
+// These make blocks grow, shrink, move and change in place.
+type Variant = plain | heavy_root | heavy_tip | stayed | longer | shorter
+
+fn Variant.design(self) -> Text {
+  match self {
+    :plain => cantilever(20)
+    :heavy_root => cantilever(20).replace("J1 glulam deck", "J1 glulam heavy")
+    :heavy_tip => cantilever(20).replace("J20 glulam deck", "J20 glulam heavy")
+    :stayed => "{cantilever(20)}beam stay J2 J14 glulam deck pinned"
+    :longer => cantilever(26)
+    :shorter => cantilever(10)
+  }
+}
+
+type Changes = Int where 0 <= it <= 30
+type History = List<(Variant, Changes, u8)> where it.size <= 5
+
+test "whatever was changed or cut off before, the file ends like a fresh one" (
+  history: History,
+  last: Variant,
+) {
+  for (variant, changes, loss) in history {
+    Disk.power_loss_after = changes
+    _ = run("work", variant.design()) catch _ { [] }
+    Disk.restart(loss)
+  }
+
+  _ = run("work", last.design())
+  expect_same_as_fresh(last.design())
+}
