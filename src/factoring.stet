@@ -33,6 +33,26 @@ pub fn unfinished(states: [State?]) -> List<Int> {
 
 // Updates the unfinished blocks, or only the first `most` of them, and returns how many are left.
 pub fn advance(work: WorkFile, equations: Equations, states: [State?], most: Size? = none) -> Int {
+  // A finished block is never updated or assembled again, and no block is updated twice.
+  claim before update_block(_, _, index) {
+    0 <= index < states.size
+      and states[index] != :factored
+      and not update_block(index: index) called
+  }
+
+  claim before WorkFile.assemble(_, _, indexes) {
+    every index in indexes { 0 <= index < states.size and states[index] is none }
+  }
+
+  // If none are left, then none was skipped. And none are left unless there was a limit.
+  claim if succeeds and result == 0 {
+    every index in 0..states.size {
+      states[index] == :factored or update_block(index: index) returned _
+    }
+  }
+
+  claim if succeeds and most is none { result == 0 }
+
   pending = unfinished(states)
   work.assemble(equations, pending.filter(index => states[index] is none))
 
@@ -49,6 +69,9 @@ pub fn advance(work: WorkFile, equations: Equations, states: [State?], most: Siz
 }
 
 fn update_block(work: WorkFile, equations: Equations, index: Int) {
+  claim WorkFile.commit.calls.size <= 1
+  claim if succeeds { WorkFile.commit returned _ }
+
   coefficients = work.read(index, :assembled)
   work.commit(
     cholesky.update(
