@@ -1,0 +1,42 @@
+// Finds mechanisms that the pivots miss.
+//
+// In exact arithmetic, every mechanism shows up as a pivot of zero. In floating point, a long lever
+// arm can magnify rounding until that pivot looks healthy. So this measures the structure's softest
+// way of moving, by inverse iteration: push it at random, and then push it the way that it gave.
+import math
+import random
+import ./blocks { Block }
+import ./cholesky
+import ./equations { Equations, least_stiffness_share }
+
+// This equation's unknown is part of a movement that next to nothing resists.
+pub data Mechanism { equation: Int }
+
+// Each round favors a mechanism over a sound movement by the ratio of their stiffnesses, which is
+// thousands at least. The second round covers a first push that happened to miss it.
+const rounds = 2
+
+pub fn check<E>(equations: Equations, factored: fn(Int) -> Block fails E) fails Mechanism | E {
+  count = equations.unknowns.size
+  if count == 0 { return }
+
+  // Weighting by these makes shifts and turns, and stiff and soft joints, comparable.
+  weights = List.filled_by(count, equation => equations.yardstick(equation).sqrt())
+  var rng = random.new(0)  // The seed is fixed, so that every run reports the same.
+  var movement = List.filled_by(count, _ => rng.float() - 0.5)
+  for _ in 0..rounds {
+    size = norm(movement)
+    var values = List.filled(equations.size(), 0.0)
+    for at, weight in weights { values[at] = weight * movement[at] / size }
+    cholesky.substitute(edit values, factored)
+    for at, weight in weights { movement[at] = weight * values[at] }
+
+    // The push had a size of 1. This is worded so that a NaN fails too.
+    if not (1.0 / norm(movement) > least_stiffness_share) {
+      equation = movement.find_max_by(part => part.abs()) else panic("there are unknowns")
+      fail Mechanism { equation }
+    }
+  }
+}
+
+fn norm(values: [F64]) -> F64 { math.dot(values, values).sqrt() }
