@@ -1,0 +1,83 @@
+// What the loads do to a structure whose table has been factored.
+import arrays
+import ./beams { EndValues, Forces }
+import ./blocks { Block }
+import ./cholesky
+import ./design { Beam, Design }
+import ./equations { Equations, JointValues }
+import ./stability
+
+// Only `find` makes these, so there are none for an unstable structure.
+pub type Results {
+  pub readonly movements: JointValues,
+  pub readonly forces: List<Forces>,  // by beam
+
+  // What each joint needs, besides its load, to stay at rest. Where the joint is held, that's the
+  // support's reaction, and elsewhere it's only rounding.
+  pub readonly reactions: JointValues,
+}
+
+pub table Untrustworthy | message: Str {
+  overflow              | "the loads are too large to calculate"
+  unbalanced            | "the forces found don't balance the loads, so remove the work file and run it again"
+}
+
+// Rounding leaves a joint out of balance by some 1e-15 of the largest force that any joint's
+// movement would take alone.
+const balance_tolerance = 1e-10
+
+pub fn find<E>(equations: Equations, factored: fn(Int) -> Block fails E) -> Results
+    fails stability.Mechanism | Untrustworthy | E {
+  claim if succeeds { stability.check returned _ and check_balance returned _ }
+
+  stability.check(equations, factored)
+  var values = equations.loads()
+  cholesky.substitute(edit values, factored)
+
+  design = equations.design
+  movements = equations.by_joint(values)
+  results = Results {
+    movements,
+    forces: design.beams.map(beam => beams.forces(design, beam, at_ends(movements, beam))),
+    reactions: find_reactions(design, movements),
+  }
+
+  check_balance(equations, results)
+  results
+}
+
+fn at_ends(values: JointValues, beam: Beam) -> EndValues {
+  arrays.filled_by(at => values[beam.joint_at(at)][at % 6])
+}
+
+fn find_reactions(design: Design, movements: JointValues) -> JointValues {
+  var reactions = design.joints.map(joint => arrays.map(joint.load, load => -load))
+  for beam in design.beams {
+    movement = at_ends(movements, beam)
+    for spring in beams.springs(design, beam) {
+      force = spring.force(movement)
+      for at, weight in spring.weights { reactions[beam.joint_at(at)][at % 6] += force * weight }
+    }
+  }
+
+  reactions
+}
+
+// The reactions come from the design's own beams and not from the work file, so this would notice a
+// block that was stale, or that had been updated twice.
+fn check_balance(equations: Equations, results: Results) {
+  is_finite = results.reactions.all(joint => joint.all(force => force.is_finite()))
+    and results.movements.all(joint => joint.all(movement => movement.abs() < 1e300))
+  if not is_finite { fail Untrustworthy.overflow }
+
+  // The smallest size stands for loads so tiny that floating point has no digits left for them.
+  var largest_movement = 1e-200, largest_imbalance = 0.0
+  for equation, unknown in equations.unknowns {
+    weight = equations.yardstick(equation).sqrt()
+    (joint, at) = (unknown.joint, Int(unknown.direction))
+    largest_movement = max(largest_movement, results.movements[joint][at].abs() * weight)
+    largest_imbalance = max(largest_imbalance, results.reactions[joint][at].abs() / weight)
+  }
+
+  if largest_imbalance > balance_tolerance * largest_movement { fail Untrustworthy.unbalanced }
+}

@@ -1,0 +1,98 @@
+import ./samples { cantilever, equations_of, factor_in_memory, girder, random_frame, timber }
+
+// The stiffnesses of the samples' `deck` section.
+const axial = 1e7 * 0.03
+const upright = 1e7 * 2.25e-4
+const sideways = 1e7 * 2.5e-5
+const shear = 5e5 * 0.025
+
+fn solve(design: Str) -> Results {
+  equations = equations_of(design)
+  done = factor_in_memory(equations)
+  find(equations, index => done[index])
+}
+
+fn expect_close(found: F64, expected: F64) {
+  expect found.is_near(expected, 1e-8 * expected.abs() + 1e-10)
+}
+
+test "a cantilever of 5 m bends as the textbook says" {
+  results = solve("{cantilever(20)}load J20 x 7\nload J20 y 2\nload J20 rx 0.5")
+  tip = results.movements[20]
+  expect_close(tip[0], 7.0 * 5.0 / axial)
+  expect_close(tip[1], 2.0 * (125.0 / (3.0 * sideways) + 5.0 / shear))
+  expect_close(tip[2], -(125.0 / (3.0 * upright) + 5.0 / shear))
+  expect_close(tip[4], 25.0 / (2.0 * upright))
+  expect_close(tip[5], 2.0 * 25.0 / (2.0 * sideways))
+
+  root = results.forces[0]
+  expect_close(root.axial, 7.0)
+  expect_close(root.torsion, 0.5)
+  expect_close(root.upright.shear, 1.0)
+  expect_close(root.upright.start_moment, -5.0)
+  expect_close(root.upright.end_moment, -4.75)
+  expect_close(root.sideways.shear, -2.0)
+  expect_close(root.sideways.start_moment, 10.0)
+  for at, reaction in [-7.0, -2.0, 1.0, -0.5, -5.0, -10.0] {
+    expect_close(results.reactions[0][at], reaction)
+  }
+}
+
+test "a simple span of 8 m sags as the textbook says" {
+  results = solve("{girder(32)}support J0 x y z rx\nsupport J32 y z\nload J16 z -10\nload J0 z -1")
+  expect_close(results.movements[16][2], -10.0 * (512.0 / (48.0 * upright) + 8.0 / (4.0 * shear)))
+  expect_close(results.forces[15].upright.end_moment, 20.0)
+  expect_close(results.reactions[0][2], 6.0)
+  expect_close(results.reactions[32][2], 5.0)
+}
+
+test "a pinned triangle carries its load as statics says" {
+  results = solve("""
+    {timber}joint A 0 0 0
+    joint B 8 0 0
+    joint top 4 0 3
+    beam left A top glulam deck pinned
+    beam right top B glulam deck pinned
+    beam tie A B glulam deck pinned
+    support A x y z
+    support B y z
+    support top y
+    load top z -12
+    """)
+  for at, force in [-10.0, -10.0, 8.0] { expect_close(results.forces[at].axial, force) }
+
+  // By virtual work, the sag is the sum of N² L / (E A P).
+  expect_close(results.movements[2][2], -(2.0 * 100.0 * 5.0 + 64.0 * 8.0) / (axial * 12.0))
+}
+
+test "in any frame, the supports balance the loads' force and moment" (seed: u8) {
+  design = random_frame(seed, 20)
+  results = solve(design)
+  var total = [0.0; 6]
+  for index, joint in equations_of(design).design.joints {
+    for at in 0..6 {
+      force = joint.load[at] + if joint.is_held[at] { results.reactions[index][at] } else { 0.0 }
+      total[at] += force
+      if at < 3 {
+        total[3 + (at + 1) % 3] += force * joint.position[(at + 2) % 3]
+        total[3 + (at + 2) % 3] -= force * joint.position[(at + 1) % 3]
+      }
+    }
+  }
+
+  expect total.all(sum => sum.abs() < 1e-5)
+}
+
+test "a stale block gives no figures" {
+  design = cantilever(20)
+  stale = factor_in_memory(equations_of(design.replace("J19 glulam deck", "J19 glulam heavy")))
+  expect find(equations_of(design), index => stale[index]) fails Untrustworthy.unbalanced
+}
+
+test "extreme loads are calculated or refused" {
+  expect solve(girder(0) + "support J0 x y z").movements == [[0.0; 6]]
+  expect solve(
+    "{girder(3)}support J0 x y z rx ry rz\nload J3 z {each("0", "1e-320")}"
+  ).movements[3][2] < 1e-300
+  expect solve("{cantilever(20)}load J20 y 1.7e308") fails Untrustworthy.overflow
+}
