@@ -107,6 +107,10 @@ fn Equations.numbers_at_ends(self, beam: Beam) -> [Int?; 12] {
   arrays.filled_by(at => @numbers[beam.joint_at(at)][at % 6])
 }
 
+pub fn Equations.is_unknown(self, joint: Int, direction: Direction) -> Bool {
+  @numbers[joint][Int(direction)] is not none
+}
+
 // The table's rows. The last block is filled up with equations that say 1 × x = 0.
 pub fn Equations.size(self) -> Int { @shapes.size * height }
 

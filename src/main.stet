@@ -1,30 +1,112 @@
-// bridge DESIGN
+// bridge DESIGN WORK [--max-blocks N]
 import cli
 import io
 import system
+import ./cholesky
 import ./design_file
+import ./equations { Equations }
+import ./factoring
+import ./report
+import ./results
+import ./stability
+import ./work_file
 
-// Checks a bridge's design file.
-data Options { design: cli.File }
+// Finds a bridge's movements and beam forces. It keeps its progress in the file WORK, so after an
+// interruption or a change to DESIGN, run the same command again.
+data Options {
+  design: cli.File,
+  work: cli.File,
+  max_blocks: Size?,  // pause after calculating N blocks
+}
 
-Options is cli.Cli { design as "DESIGN" }
+Options is cli.Cli {
+  design as "DESIGN", work as "WORK", max_blocks as "--max-blocks N"
+}
+
+// The ways in which a run can end without a report.
+table Exit   | code: u8 {
+  unstable   | 1
+  bad_design | 2
+  failed     | 3
+  paused     | 4
+}
+
+type Stop { exit: Exit, message: Text }
 
 fn run(options: Options) {
-  design = design_file.parse(io.read_text(options.design.path()))
-  Console.print("{design.joints.size} joints and {design.beams.size} beams")
+  // Figures are only printed for a structure that has passed the test of its stability.
+  claim before io.write_stdout(_) { stability.check returned _ }
+
+  equations = read_design(options.design.path())
+  text = solve(equations, options) catch failure {
+    fail match failure {
+      cholesky.WeakPivot(weak) => unstable(equations, weak.equation)
+      stability.Mechanism(mechanism) => unstable(equations, mechanism.equation)
+      results.Untrustworthy(why) => Stop {
+        exit: if why is :overflow { :bad_design } else { :failed },
+        message: why.message,
+      }
+      work_file.Refusal(why) => Stop {
+        exit: :failed,
+        message: "{options.work.path().display()}: {why.message}",
+      }
+      io.Error(error) => Stop { exit: :failed, message: "{error}" }
+      Stop(stop) => stop
+    }
+  }
+
+  io.write_stdout(text) catch e {
+    fail Stop { exit: :failed, message: "the report is incomplete: {e}" }
+  }
 }
 
-fn complain(exit_code: u8, message: Str) -> u8 {
-  io.report(exit_code, "bridge: {system.unquoted_line(message)}")
+fn read_design(path: Path) -> Equations {
+  text = io.read_text(path) catch e { fail Stop { exit: :bad_design, message: "{e}" } }
+  design = design_file.parse(text) catch e {
+    fail Stop { exit: :bad_design, message: "line {e.number}: {e.problem}" }
+  }
+
+  if design.beams.is_empty() {
+    fail Stop { exit: :bad_design, message: "the design has no beams" }
+  }
+
+  Equations(design)
 }
+
+// The work file is unlocked when this returns, so a slow reader of the report holds nobody up.
+fn solve(equations: Equations, options: Options) -> Text {
+  work = work_file.open(options.work.path(), equations)
+  states = factoring.recover(work, equations)
+  pending = factoring.unfinished(states)
+  kept = "keeping {states.size - pending.size} of {states.size.with_noun("block", "blocks")}"
+  tell(
+    if pending.first() is some(first) { "{kept}, and starting at block {first + 1}" } else { kept }
+  )
+
+  left = factoring.advance(work, equations, states, options.max_blocks)
+  if left > 0 {
+    fail Stop { exit: :paused, message: "paused with {left.with_noun("block", "blocks")} to go" }
+  }
+
+  report.text(equations, results.find(equations, index => work.read(index, :factored)))
+}
+
+fn unstable(equations: Equations, equation: Int) -> Stop {
+  unknown = equations.unknowns[equation]
+  joint = equations.design.joints[unknown.joint].name
+  Stop {
+    exit: :unstable,
+    message: "the structure is unstable: next to nothing holds joint {joint} in {unknown.direction.name}",
+  }
+}
+
+fn tell(message: Str) { Log.line("bridge: {system.unquoted_line(message)}") }
 
 fn main() -> u8 {
   options = cli.read<Options>("bridge") catch e { return cli.report(e) }
-  run(options) catch failure {
-    return match failure {
-      design_file.BadLine(line) => complain(2, "line {line.number}: {line.problem}")
-      io.Error(error) => complain(3, "{error}")
-    }
+  run(options) catch stop {
+    tell(stop.message)
+    return stop.exit.code
   }
 
   0

@@ -1,13 +1,115 @@
 // These tests run the real main on a simulated machine.
-import server/scenarios { CommandResult, run_command }
+import server/scenarios { CommandResult, read_file, read_file_bytes, run_command, write_file }
+import ./samples { cantilever, girder, swing_bridge, timber }
 
 fn with_design(text: Str, scene: fn()) {
   scenarios.run(main, autostart: false, files: [("design", text)], scene)
 }
 
-test "a mistake in the design is reported with its line" with scenarios {
+fn stopped(exit_code: Int, lines: [Str]) -> CommandResult {
+  CommandResult { exit_code, stderr: lines.map(line => "bridge: {line}\n").join("") }
+}
+
+// The figures are worked out by hand, from the formulas in results.tests. The tie hangs a load of
+// 3 kN from the tip of a cantilever.
+test "the report has movements, beam forces and reactions" with scenarios {
+  design = """
+    {timber}joint root 0 0 0
+    joint tip 2 0 0
+    joint hook 2 0 -1
+    beam arm root tip glulam deck
+    beam tie tip hook glulam deck pinned
+    support root x y z rx ry rz
+    support hook x y
+    load hook z -3
+    load tip y 0.3
+    load tip rx 0.1
+    """
+  expected = """
+    Movements (mm, mrad)
+    joint      x      y       z     rx     ry     rz
+    root   0.000  0.000   0.000  0.000  0.000  0.000
+    tip    0.000  3.248  -4.036  5.062  2.667  2.400
+    hook   0.000  0.000  -4.046      -      -      -
+
+    Beam forces (kN, kNm)
+    beam      N      Vy     Vz      T     My1    My2    Mz1    Mz2
+    arm   0.000  -0.300  3.000  0.100  -6.000  0.000  0.600  0.000
+    tie   3.000   0.000  0.000  0.000   0.000  0.000  0.000  0.000
+
+    Reactions (kN, kNm)
+    joint      x       y      z      rx      ry      rz
+    root   0.000  -0.300  3.000  -0.100  -6.000  -0.600
+    hook   0.000   0.000      -       -       -       -
+
+    """
+  with_design(design, () => {
+    expect run_command("design work") == CommandResult {
+      stdout: expected,
+      stderr: "bridge: keeping 0 of 1 block, and starting at block 1\n",
+    }
+
+    expect run_command("design work")
+      == CommandResult { stdout: expected, stderr: "bridge: keeping 1 of 1 block\n" }
+  })
+}
+
+test "installments and a change end like a fresh run" with scenarios {
+  with_design(cantilever(30), () => {
+    expect run_command("design work --max-blocks 3")
+      == stopped(4, ["keeping 0 of 4 blocks, and starting at block 1", "paused with 1 block to go"])
+    write_file("design", cantilever(30).replace("J20 glulam deck", "J20 glulam heavy"))
+
+    resumed = run_command("design work --max-blocks 2")
+    expect resumed.stderr == "bridge: keeping 2 of 4 blocks, and starting at block 3\n"
+    expect resumed.exit_code == 0 and resumed.stdout == run_command("design fresh").stdout
+    expect read_file_bytes("work") == read_file_bytes("fresh")
+  })
+}
+
+test "an unstable structure is reported without figures, and can be mended" with scenarios {
+  design = "{girder(20)}support J0 x y z rx\nsupport J20 y\nload J10 x 1\n"
+  verdict = "the structure is unstable: next to nothing holds joint J20 in ry"
+  with_design(design, () => {
+    expect run_command("design work")
+      == stopped(1, ["keeping 0 of 3 blocks, and starting at block 1", verdict])
+    expect run_command("design work")
+      == stopped(1, ["keeping 2 of 3 blocks, and starting at block 3", verdict])
+
+    write_file("design", "{design}support J20 z")
+    mended = run_command("design work")
+    expect mended.exit_code == 0 and mended.stderr.contains("keeping 2 of 3")
+  })
+}
+
+test "a swing that rounding may hide gets no figures either" with scenarios {
+  with_design(swing_bridge(each(0..6), 100, "x y z rx ry"), () => {
+    result = run_command("design work")
+    expect result.exit_code == 1 and result.stdout == "" and result.stderr.contains("is unstable")
+  })
+}
+
+test "a structure that's held everywhere has no table" with scenarios {
+  with_design("{cantilever(1)}support J1 x y z rx ry rz", () => {
+    result = run_command("design work")
+    expect result.exit_code == 0 and result.stderr == "bridge: keeping 0 of 0 blocks\n"
+  })
+}
+
+test "a bad design is refused before a work file is made" with scenarios {
   with_design("joint A 0 0 0\njoint B 1 0\n", () => {
-    expect run_command("design")
-      == CommandResult { exit_code: 2, stderr: "bridge: line 2: expected joint NAME X Y Z\n" }
+    expect run_command("design work") == stopped(2, ["line 2: expected joint NAME X Y Z"])
+    expect run_command("absent work") == stopped(2, ["\"absent\": no such file or folder"])
+    write_file("design", "")
+    expect run_command("design work") == stopped(2, ["the design has no beams"])
+    expect read_file("work") is none
+  })
+}
+
+test "the design isn't taken for a work file" with scenarios {
+  with_design(cantilever(1), () => {
+    expect run_command("design design")
+      == stopped(3, ["design: this isn't a work file of this program, so it's left alone"])
+    expect read_file("design") == cantilever(1)
   })
 }

@@ -67,3 +67,13 @@ pub fn random_frame(seed: Int, joints: Int) -> Text {
 
   "{text}support J0 x y z rx ry rz\n"
 }
+
+// A crooked girder that can swing about an upright hinge at J0, unless rz is held there.
+pub fn swing_bridge(seed: Int, beams: Int, held: Str) -> Text {
+  var rng = random.new(seed), text = "{timber}joint J0 0 0 0\nsupport J0 {held}\n"
+  for n in 1..=beams {
+    text.add("joint J{n} {n} {rng.float()} {rng.float()}\nbeam B{n} J{n - 1} J{n} glulam deck\n")
+  }
+
+  text
+}

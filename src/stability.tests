@@ -1,4 +1,6 @@
-import ./samples { cantilever, equations_of, factor_in_memory, girder, random_frame, timber }
+import ./samples {
+  cantilever, equations_of, factor_in_memory, girder, random_frame, swing_bridge, timber,
+}
 
 type Verdict = stable | weak_pivot | mechanism
 
@@ -7,16 +9,6 @@ fn verdict(design: Str) -> Verdict {
   done = factor_in_memory(equations) catch _ { return :weak_pivot }
   check(equations, index => done[index]) catch _ { return :mechanism }
   :stable
-}
-
-// A crooked girder that can swing about an upright hinge at J0, unless rz is held there.
-fn swing_bridge(seed: Int, beams: Int, held: Str) -> Text {
-  var rng = random.new(seed), text = "{timber}joint J0 0 0 0\nsupport J0 {held}\n"
-  for n in 1..=beams {
-    text.add("joint J{n} {n} {rng.float()} {rng.float()}\nbeam B{n} J{n - 1} J{n} glulam deck\n")
-  }
-
-  text
 }
 
 test "sound structures are stable, even very slender ones" {
