@@ -1,5 +1,7 @@
 // These tests run the real main on a simulated machine.
-import server/scenarios { CommandResult, read_file, read_file_bytes, run_command, write_file }
+import server/scenarios {
+  CommandResult, check_concurrent, power_loss, read_file, read_file_bytes, run_command, write_file,
+}
 import ./samples { cantilever, girder, swing_bridge, timber }
 
 fn with_design(text: Str, scene: fn()) {
@@ -111,5 +113,45 @@ test "the design isn't taken for a work file" with scenarios {
     expect run_command("design design")
       == stopped(3, ["design: this isn't a work file of this program, so it's left alone"])
     expect read_file("design") == cantilever(1)
+  })
+}
+
+// Tries a kill, a power cut and a failing disk at each file operation of a run. Then it resumes the
+// run, and compares it with one that nothing interrupted.
+fn check_interruptions() {
+  fresh = run_command("design fresh")
+  first = simulate(() => run_command("design work"))
+  if first.exit_code == 0 { expect first.stdout == fresh.stdout }
+  expect fresh.stdout.starts_with(first.stdout)
+
+  resumed = run_command("design work")
+  expect resumed.exit_code == fresh.exit_code and resumed.stdout == fresh.stdout
+  expect resumed.stderr.lines()[1..] == fresh.stderr.lines()[1..]
+  power_loss()
+  expect read_file_bytes("work") == read_file_bytes("fresh")
+}
+
+test "an interrupted first run ends with the same bytes" with scenarios {
+  with_design(cantilever(20), check_interruptions)
+}
+
+test "an interrupted run after a change ends with the same bytes" with scenarios {
+  stayed = "{cantilever(20)}beam stay J3 J18 glulam deck pinned"
+  (before, after) = each((cantilever(20), stayed), (stayed, cantilever(20)))
+  with_design(before, () => {
+    expect run_command("design work").exit_code == 0
+    write_file("design", after)
+    check_interruptions()
+  })
+}
+
+test "an interrupted run of an unstable structure ends with the same verdict" with scenarios {
+  with_design("{cantilever(12)}joint loose 2.9 0 0", check_interruptions)
+}
+
+test "two runs at once act as if one came after the other" with scenarios {
+  with_design(cantilever(12), () => {
+    write_file("changed", cantilever(12).replace("J11 glulam deck", "J11 glulam heavy"))
+    check_concurrent("design work", each("design work", "changed work"), busy: ["another run"])
   })
 }
