@@ -78,9 +78,13 @@ fn solve(equations: Equations, options: Options) -> Text {
   work = work_file.open(options.work.path(), equations)
   states = factoring.recover(work, equations)
   pending = factoring.unfinished(states)
-  kept = "keeping {states.size - pending.size} of {states.size.with_noun("block", "blocks")}"
+  kept = "keeping {(states.size - pending.size).with_commas()} of {states.size.with_noun("block", "blocks")}"
   tell(
-    if pending.first() is some(first) { "{kept}, and starting at block {first + 1}" } else { kept }
+    if pending.first() is some(first) {
+      "{kept}, and starting at block {(first + 1).with_commas()}"
+    } else {
+      kept
+    }
   )
 
   left = factoring.advance(work, equations, states, options.max_blocks)
