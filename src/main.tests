@@ -56,6 +56,19 @@ test "the report has movements, beam forces and reactions" with scenarios {
   })
 }
 
+const footbridge: [u8] = embed "../examples/footbridge.txt"
+
+test "the example's chords carry about the moment at midspan" with scenarios {
+  with_design(footbridge.utf8_lossy(), () => {
+    lines =
+      run_command("design work").stdout.lines().map(line => line.words().map(word => Text(word)))
+    chord = lines.first_where(line => line.first() == "L-top3") else panic("the beam is reported")
+
+    // 243 kNm over a depth of 1.5 m is 162 kN, and the chords' own bending takes a little of that.
+    expect chord[1].to_float() is some(force) and -162.0 < force < -157.0
+  })
+}
+
 test "installments and a change end like a fresh run" with scenarios {
   with_design(cantilever(30), () => {
     expect run_command("design work --max-blocks 3")
