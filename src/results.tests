@@ -38,6 +38,27 @@ test "a cantilever of 5 m bends as the textbook says" {
   }
 }
 
+test "a sloping beam keeps its depth upright, whichever end is its start" {
+  // The beam is 13 m long. The loads push 5 kN level across it, and 13 kN square to its top.
+  results = solve("""
+    {timber}joint A 0 0 0
+    joint B 7.2 9.6 5
+    beam b {each("A B", "B A")} glulam deck
+    support A x y z rx ry rz
+    load B x -1
+    load B y 7
+    load B z -12
+    """)
+  across = 5.0 * (2197.0 / (3.0 * sideways) + 13.0 / shear)
+  down = 13.0 * (2197.0 / (3.0 * upright) + 13.0 / shear)
+  expect_close(results.movements[1][0], -0.8 * across + 3.0 / 13.0 * down)
+  expect_close(results.movements[1][2], -12.0 / 13.0 * down)
+  expect_close(
+    results.forces[0].upright.start_moment + results.forces[0].upright.end_moment,
+    -169.0,
+  )
+}
+
 test "a simple span of 8 m sags as the textbook says" {
   results = solve("{girder(32)}support J0 x y z rx\nsupport J32 y z\nload J16 z -10\nload J0 z -1")
   expect_close(results.movements[16][2], -10.0 * (512.0 / (48.0 * upright) + 8.0 / (4.0 * shear)))

@@ -1,3 +1,4 @@
+import random
 import ./samples {
   cantilever, equations_of, factor_in_memory, girder, random_frame, swing_bridge, timber,
 }
@@ -72,4 +73,56 @@ test "a kink that's only a rounding error doesn't hold a joint up" {
     support C x y z
     """)
     != :stable
+}
+
+// Whether these rows are independent enough to fix every column, by exact elimination modulo a
+// prime that's larger than these small trusses' determinants.
+fn has_full_rank(take rows: List<List<Int>>, columns: Int) -> Bool {
+  prime = 2_147_483_647
+  for column in 0..columns {
+    at = rows.find_where(row => row[column] != 0) else return false
+    pivot = rows.swap_remove(at)
+    for edit row in rows {
+      factor = row[column]
+      for k in 0..columns {
+        row[k] = (row[k] * pivot[column] - pivot[k] * factor) % prime
+      }
+    }
+  }
+
+  true
+}
+
+// On a small grid, many bars line up or share a plane, which is where counting bars goes wrong.
+test "a pinned truss is stable just when no movement leaves every bar's length alone" {
+  var rng = random.new(1), stable_count = 0
+  for _ in 0..300 {
+    cells = rng.sample(List.filled_by(27, cell => cell), 7)
+    places = cells.map(cell => [cell % 3, cell / 3 % 3, cell / 9])
+    var design = copy timber, stretches = List<List<Int>>()
+    for n, place in places {
+      design.add("joint J{n} {F64(place[0]) * 1.1} {F64(place[1]) * 0.7} {F64(place[2]) * 0.3}\n")
+      if n >= 4 { design.add("support J{n} x y z\n") }
+    }
+
+    for a in 0..4 {
+      for b in a + 1..7 {
+        if not rng.chance(0.8) { continue }
+        design.add("beam {a}-{b} J{a} J{b} glulam deck pinned\n")
+        var stretch = List.filled(21, 0)
+        for axis in 0..3 {
+          stretch[3 * a + axis] = places[a][axis] - places[b][axis]
+          stretch[3 * b + axis] = places[b][axis] - places[a][axis]
+        }
+
+        stretches.push(stretch)
+      }
+    }
+
+    is_rigid = has_full_rank(stretches, 12)
+    expect (verdict(design) == :stable) == is_rigid
+    if is_rigid { stable_count += 1 }
+  }
+
+  expect 50 < stable_count < 250
 }
