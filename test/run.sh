@@ -23,3 +23,31 @@ expect_text err 'no such file or folder'
 
 expect_exit 0 "$PROGRAM" --help
 expect_text out usage
+
+cat > design <<'END'
+material oak 11000 690
+section post rectangle 100 100
+joint foot 0 0 0
+joint head 0 0 2.2
+beam post foot head oak post
+support foot x y z rx ry rz
+load head z -50
+END
+
+expect_exit 4 "$PROGRAM" design work --max-blocks 0
+expect_exit 0 "$PROGRAM" design work
+expect_text out 'head   0.000  0.000  -1.000'
+
+# The lock is the system's, so any program that holds it keeps a run out.
+expect_exit 3 flock work "$PROGRAM" design work
+expect_text err 'another run is using the work file'
+
+# A work file has to be a regular file.
+mkfifo pipe
+mkdir folder
+for work in pipe folder /dev/null; do
+  expect_exit 3 "$PROGRAM" design $work
+done
+
+expect_exit 3 sh -c '"$PROGRAM" design work > /dev/full'
+expect_text err 'the report is incomplete'
