@@ -37,6 +37,7 @@ pub fn open(path: Path, equations: Equations) -> WorkFile {
   }
 
   file = io.open_to_write(path)
+  if file.stat().kind is not :file { fail Refusal.foreign }
   file.lock(wait: lock_wait) catch io.Error { reason: :busy, .. } { fail Refusal.in_use }
   if file.read_exact(0, header.size) is some(start) and start == header.bytes {
     // A killed run's last write may only be in memory, and this run is about to rely on it.

@@ -48,6 +48,7 @@ mkdir folder
 for work in pipe folder /dev/null; do
   expect_exit 3 "$PROGRAM" design $work
 done
+expect_text err "/dev/null: this isn't a work file"
 
 expect_exit 3 sh -c '"$PROGRAM" design work > /dev/full'
 expect_text err 'the report is incomplete'
