@@ -44,6 +44,8 @@ pub fn advance(work: WorkFile, equations: Equations, states: [State?], most: Siz
     every index in indexes { 0 <= index < states.size and states[index] is none }
   }
 
+  claim never uses files except [update_block, WorkFile.assemble, WorkFile.trim]
+
   // If none are left, then none was skipped. And none are left unless there was a limit.
   claim if succeeds and result == 0 {
     every index in 0..states.size {
@@ -71,6 +73,8 @@ pub fn advance(work: WorkFile, equations: Equations, states: [State?], most: Siz
 fn update_block(work: WorkFile, equations: Equations, index: Int) {
   claim WorkFile.commit.calls.size <= 1
   claim if succeeds { WorkFile.commit returned _ }
+  claim before WorkFile.commit(_, block) { block.state is :factored }
+  claim never uses files except [WorkFile.read, WorkFile.commit]
 
   coefficients = work.read(index, :assembled)
   work.commit(

@@ -36,6 +36,7 @@ type Stop { exit: Exit, message: Text }
 fn run(options: Options) {
   // Figures are only printed for a structure that has passed the test of its stability.
   claim before io.write_stdout(_) { stability.check returned _ }
+  claim never uses Stdout except [io.write_stdout]
 
   equations = read_design(options.design.path())
   text = solve(equations, options) catch failure {

@@ -115,6 +115,8 @@ pub fn WorkFile.commit(self, block: Block) {
     offset == @stage_offset or write_durably(offset: @stage_offset, bytes: bytes) returned _
   }
 
+  claim never uses files except [write_durably]
+
   slot = @slots[block.shape.index]
   record = records.encode(block, slot.fingerprint)
   write_durably(@file, @stage_offset, record)
