@@ -2,7 +2,6 @@
 //
 // A beam resists six independent ways of being deformed, each like a spring of its own. Its
 // stiffness coefficients and its forces both follow from those springs.
-import arrays
 import ./design { Beam, Design }
 
 type Vector = [F64; 3]
@@ -123,7 +122,9 @@ fn end_values(
   values
 }
 
-fn scaled(vector: Vector, factor: F64) -> Vector { arrays.map(vector, part => part * factor) }
+fn scaled(vector: Vector, factor: F64) -> Vector {
+  [vector[0] * factor, vector[1] * factor, vector[2] * factor]
+}
 
 fn norm(vector: Vector) -> F64 { vector.sum(part => part * part).sqrt() }
 

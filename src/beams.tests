@@ -44,10 +44,12 @@ test "a pinned beam only resists stretching" {
   }
 }
 
+fn vector_of(parts: [i8; 3]) -> Vector { [F64(parts[0]), F64(parts[1]), F64(parts[2])] }
+
 test "moving a whole beam strains nothing" (end: [i8; 3], shift: [i8; 3], turn: [i8; 3]) {
   if end == [0, 0, 0] { return }
   design = one_beam("{end[0]} {end[1]} {end[2]}")
-  (start_shift, rotation) = (arrays.map(shift, n => F64(n)), arrays.map(turn, n => F64(n)))
+  (start_shift, rotation) = (vector_of(shift), vector_of(turn))
   var end_shift = cross(rotation, design.joints[1].position)
   for axis in 0..3 { end_shift[axis] += start_shift[axis] }
 

@@ -1,5 +1,4 @@
 // Gives each of a design's unknown movements an equation, and builds the stiffness table's blocks.
-import arrays
 import ./beams
 import ./blocks { Block, Column, Shape, height }
 import ./design { Beam, Design, Direction }
@@ -104,7 +103,9 @@ fn Equations.cut_into_blocks(edit self) {
 }
 
 fn Equations.numbers_at_ends(self, beam: Beam) -> [Int?; 12] {
-  arrays.filled_by(at => @numbers[beam.joint_at(at)][at % 6])
+  var numbers: [Int?; 12] = [none; 12]
+  for at, edit number in numbers { number = @numbers[beam.joint_at(at)][at % 6] }
+  numbers
 }
 
 pub fn Equations.is_unknown(self, joint: Int, direction: Direction) -> Bool {
@@ -151,7 +152,9 @@ pub fn Equations.yardstick(self, equation: Int) -> F64 {
 }
 
 pub fn Equations.least_pivots(self, index: Int) -> Column {
-  arrays.filled_by(row => least_stiffness_share * @yardstick(index * height + row))
+  var pivots = [least_stiffness_share; height]
+  for row, edit pivot in pivots { pivot *= @yardstick(index * height + row) }
+  pivots
 }
 
 pub fn Equations.loads(self) -> List<F64> {
@@ -162,5 +165,10 @@ pub fn Equations.loads(self) -> List<F64> {
 
 // Spreads a value for each equation over the joints, with zeros where there's no equation.
 pub fn Equations.by_joint(self, values: [F64]) -> JointValues {
-  @numbers.map(numbers => arrays.map(numbers, number => number.map(at => values[at]) else 0.0))
+  var spread = List.filled(@design.joints.size, [0.0; 6])
+  for equation, unknown in @unknowns {
+    spread[unknown.joint][Int(unknown.direction)] = values[equation]
+  }
+
+  spread
 }

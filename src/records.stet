@@ -7,7 +7,6 @@
 //
 // The state and the values share one checksum, so a record never says that it's assembled while it
 // holds part of an update.
-import arrays
 import xxh
 import ./blocks { Block, Column, Shape, State, height }
 import ./fingerprints { Fingerprint }
@@ -72,7 +71,9 @@ pub fn decode(record: [u8], shape: Shape, fingerprint: Fingerprint) -> Block? {
 fn decode_column(bytes: [u8]) -> Column {
   require bytes.size == column_size
 
-  arrays.filled_by(row => F64.from_bits(bytes.load_le64(8 * row)))
+  var column = [0.0; height]
+  for row in 0..height { column[row] = F64.from_bits(bytes.load_le64(8 * row)) }
+  column
 }
 
 fn checksum(record: [u8]) -> u64 { xxh.xxh64(record[state_at..]) }

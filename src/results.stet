@@ -1,5 +1,4 @@
 // What the loads do to a structure whose table has been factored.
-import arrays
 import ./beams { EndValues, Forces }
 import ./blocks { Block }
 import ./cholesky
@@ -47,11 +46,17 @@ pub fn find<E>(equations: Equations, factored: fn(Int) -> Block fails E) -> Resu
 }
 
 fn at_ends(values: JointValues, beam: Beam) -> EndValues {
-  arrays.filled_by(at => values[beam.joint_at(at)][at % 6])
+  var ends = [0.0; 12]
+  for at, edit value in ends { value = values[beam.joint_at(at)][at % 6] }
+  ends
 }
 
 fn find_reactions(design: Design, movements: JointValues) -> JointValues {
-  var reactions = design.joints.map(joint => arrays.map(joint.load, load => -load))
+  var reactions = design.joints.map(joint => joint.load)
+  for edit joint in reactions {
+    for edit force in joint { force = -force }
+  }
+
   for beam in design.beams {
     movement = at_ends(movements, beam)
     for spring in beams.springs(design, beam) {
