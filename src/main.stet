@@ -2,6 +2,7 @@
 import cli
 import io
 import system
+import ./blocks { State }
 import ./cholesky
 import ./design_file
 import ./equations { Equations }
@@ -78,15 +79,7 @@ fn read_design(path: Path) -> Equations {
 fn solve(equations: Equations, options: Options) -> Text {
   work = work_file.open(options.work.path(), equations)
   states = factoring.recover(work, equations)
-  pending = factoring.unfinished(states)
-  kept = "keeping {(states.size - pending.size).with_commas()} of {states.size.with_noun("block", "blocks")}"
-  tell(
-    if pending.first() is some(first) {
-      "{kept}, and starting at block {(first + 1).with_commas()}"
-    } else {
-      kept
-    }
-  )
+  tell(starting_point(states))
 
   left = factoring.advance(work, equations, states, options.max_blocks)
   if left > 0 {
@@ -94,6 +87,14 @@ fn solve(equations: Equations, options: Options) -> Text {
   }
 
   report.text(equations, results.find(equations, index => work.read(index, :factored)))
+}
+
+fn starting_point(states: [State?]) -> Text {
+  pending = factoring.unfinished(states)
+  kept = (states.size - pending.size).with_commas()
+  summary = "keeping {kept} of {states.size.with_noun("block", "blocks")}"
+  first = pending.first() else return summary
+  "{summary}, and starting at block {(first + 1).with_commas()}"
 }
 
 fn unstable(equations: Equations, equation: Int) -> Stop {
