@@ -17,3 +17,27 @@
 5. An unstable structure is reported without movement figures.
 6. The movements and forces that are reported are those of the design as it's written now.
 7. A file that isn't a work file is never overwritten.
+
+## Other rules
+
+- A structure also counts as unstable if it resists some movement with less than 1e-12 of its
+  joints' own stiffness, since rounding would spoil its figures. A 100 mm wide cantilever of 185 m
+  does. A mechanism is reported even if no load sets it moving.
+- A joint whose beams are all pinned has no angle, and the report shows `-`. A moment on it, or a
+  joint with no beams and no support, makes the structure unstable.
+- Equations are numbered along the design's longest axis, from the low end. A change there redoes
+  the most blocks, and a change to the loads redoes none.
+- A later block that doesn't depend on a change is kept, unless the change moves it in the file.
+- Only an update is staged. Fresh coefficients are written straight over a stale or damaged block,
+  since writing them twice does no harm.
+- If a design change moves the stage before an interrupted block was restored, that block is
+  calculated again from fresh coefficients.
+- Substitution and the stability check aren't saved, so each run that gets that far repeats them.
+- A second run waits up to 2 s for the work file, and then gives up with exit code 3.
+- After a failed sync, the work file is cut off where the unsaved bytes begin. If that's the sync
+  at the start of a run, nobody knows where they begin, so all of it is dropped.
+- An existing file is used as the work file only if it's one already, or is empty, or holds part of
+  the header.
+- A design needs at least one beam. Several loads or supports on one joint add up.
+- A beam whose length or stiffness is outside 1e-50 to 1e50 (in m and kN) is refused, as are loads
+  that overflow floating point.
