@@ -1,4 +1,6 @@
 // These tests run the real main on a simulated machine.
+import codec
+import sha256
 import server/scenarios {
   CommandResult, check_concurrent, power_loss, read_file, read_file_bytes, run_command, write_file,
 }
@@ -66,6 +68,15 @@ test "the example's chords carry about the moment at midspan" with scenarios {
 
     // 243 kNm over a depth of 1.5 m is 162 kN, and the chords' own bending takes a little of that.
     expect chord[1].to_float() is some(force) and -162.0 < force < -157.0
+  })
+}
+
+// If these bytes change, raise the format's number in work_file.stet along with this hash.
+test "the example's work file is the one that earlier builds wrote" with scenarios {
+  with_design(footbridge.utf8_lossy(), () => {
+    expect run_command("design work").exit_code == 0
+    expect read_file_bytes("work").map(bytes => codec.hex(sha256.sha256(bytes)))
+      == "a7071418958e40a5c92692f69a4f4c63ba6a906511e7812da9818cc6260a1c58"
   })
 }
 
