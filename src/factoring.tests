@@ -75,6 +75,20 @@ test "a damaged block is the only one that's redone" {
   expect_same_as_fresh(cantilever(24))
 }
 
+test "damage in the header's page is mended, and no block is redone" {
+  _ = run("work", cantilever(16))
+  at = each("bridge work file, format 1\n".size, 2000, 4095)
+  Fs.files["work"][at] = 0xff
+  expect run("work", cantilever(16)).is_empty()
+  expect_same_as_fresh(cantilever(16))
+}
+
+test "a design with no blocks leaves the same bytes in a used file as in a new one" {
+  _ = run("work", cantilever(16))
+  expect run("work", Variant.all_held.design()).is_empty()
+  expect_same_as_fresh(Variant.all_held.design())
+}
+
 test "a table that can't be factored stops at the same bytes each time" {
   design = "{cantilever(20)}joint loose 3.1 0 0\n"
   expect run("work", design) fails cholesky.WeakPivot { equation: 72 }
@@ -113,7 +127,7 @@ test "however often the power fails, no update is repeated once it has touched i
 }
 
 // These make blocks grow, shrink, move and change in place.
-type Variant = plain | heavy_root | heavy_tip | stayed | longer | shorter
+type Variant = plain | heavy_root | heavy_tip | stayed | longer | shorter | all_held
 
 fn Variant.design(self) -> Text {
   match self {
@@ -123,6 +137,7 @@ fn Variant.design(self) -> Text {
     :stayed => "{cantilever(20)}beam stay J2 J14 glulam deck pinned"
     :longer => cantilever(26)
     :shorter => cantilever(10)
+    :all_held => "{cantilever(1)}support J1 x y z rx ry rz"
   }
 }
 

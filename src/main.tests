@@ -173,6 +173,24 @@ test "an interrupted run of an unstable structure ends with the same verdict" wi
   with_design("{cantilever(12)}joint loose 2.9 0 0", check_interruptions)
 }
 
+test "an interrupted run of a design with no blocks ends with the same bytes" with scenarios {
+  with_design(cantilever(1), () => {
+    if each(false, true) { expect run_command("design work").exit_code == 0 }
+    write_file("design", "{cantilever(1)}support J1 x y z rx ry rz")
+    check_interruptions()
+  })
+}
+
+test "an interrupted repair of the header's page ends with the same bytes" with scenarios {
+  with_design(cantilever(1), () => {
+    expect run_command("design work").exit_code == 0
+    var damaged = read_file_bytes("work") else panic("the run made it")
+    damaged[100] = 0xff
+    write_file("work", damaged)
+    check_interruptions()
+  })
+}
+
 test "two runs at once act as if one came after the other" with scenarios {
   with_design(cantilever(12), () => {
     write_file("changed", cantilever(12).replace("J11 glulam deck", "J11 glulam heavy"))

@@ -14,6 +14,9 @@ import ./records { page_size }
 // Raise the number if the records or the arithmetic change, so that old blocks aren't built on.
 const header = "bridge work file, format 1\n"
 
+// The rest of the header's page.
+const padding: List<u8> = List.filled(page_size - header.size, u8(0))
+
 // A run that has just been killed may hold its lock for a moment.
 const lock_wait = 2s
 
@@ -129,9 +132,14 @@ pub fn WorkFile.restore(self, staged: Block) {
   write_durably(@file, slot.offset, records.encode(staged, slot.fingerprint))
 }
 
-// Removes the stage, and what a larger design left behind, so that the file's bytes don't depend on
-// its history.
+// Clears all that's neither the header nor a block: the stage, what a larger design left behind and
+// any damage in the header's page. So once every block is factored, the file's bytes don't depend
+// on its history.
 pub fn WorkFile.trim(self) {
+  if @file.read_exact(header.size, padding.size) != padding {
+    write_durably(@file, header.size, padding)
+  }
+
   if @file.size() <= @stage_offset { return }
   @file.resize(@stage_offset)
   sync(@file, unsynced_from: @stage_offset)
