@@ -37,6 +37,14 @@ test "a post's depth runs along x" {
   expect coefficient(post, 1, 1).is_near(coefficient(level, 1, 1), 1e-9)
 }
 
+test "a post that leans by more than a millionth keeps its width level" {
+  (post, level) = (one_beam(each("0 2.1e-6 2", "0 -2.1e-6 -2")), one_beam("2 0 0"))
+  expect coefficient(post, 0, 0).is_near(coefficient(level, 1, 1), 1e-6)
+
+  vertical = one_beam(each("0 1.9e-6 2", "1.9e-6 -1.9e-6 -2"))
+  expect coefficient(vertical, 0, 0).is_near(coefficient(level, 2, 2), 1e-5)
+}
+
 test "a pinned beam only resists stretching" {
   design = one_beam("2 0 0", "pinned")
   for index in 0..12 {

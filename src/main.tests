@@ -1,9 +1,12 @@
 // These tests run the real main on a simulated machine.
 import codec
+import random
 import sha256
 import server/scenarios {
   CommandResult, check_concurrent, power_loss, read_file, read_file_bytes, run_command, write_file,
 }
+import ./frame_model { Frame }
+import ./random_frames
 import ./samples { cantilever, girder, swing_bridge, timber }
 
 fn with_design(text: Str, scene: fn()) {
@@ -56,6 +59,39 @@ test "the report has movements, beam forces and reactions" with scenarios {
     expect run_command("design work")
       == CommandResult { stdout: expected, stderr: "bridge: keeping 1 of 1 block\n" }
   })
+}
+
+// Each figure has to be the model's, to the last digit that's printed.
+fn expect_report_of(frame: Frame, result: CommandResult) {
+  expect result.exit_code == 0
+  lines = result.stdout.split_text("\n\n").flat_map(part => copy part.lines()[2..])
+  rows = frame.report()
+  expect lines.size == rows.size
+  for at, row in rows {
+    words = lines[at].words().list()
+    expect words[0] == row.name and words.size == 1 + row.figures.size
+    for column, figure in row.figures {
+      match figure {
+        some(value) => expect words[1 + column].to_float() is some(it) and it.is_near(value, 6e-4)
+        none => expect words[1 + column] == "-"
+      }
+    }
+  }
+}
+
+type NodeCount = Int where 2 <= it <= 30
+
+test "the report of any frame is an independent model's" (seed: Int, nodes: NodeCount)
+    with scenarios {
+  var rng = random.new(seed)
+  frame = random_frames.draw(edit rng, nodes)
+  with_design(frame.design(), () => expect_report_of(frame, run_command("design work")))
+}
+
+test "the model agrees on a brace that leans by just under a millionth" with scenarios {
+  var rng = random.new(3371)
+  frame = random_frames.draw(edit rng, 11)
+  with_design(frame.design(), () => expect_report_of(frame, run_command("design work")))
 }
 
 const footbridge: [u8] = embed "../examples/footbridge.txt"

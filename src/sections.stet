@@ -40,3 +40,14 @@ test "the properties match a handbook's" {
   pole = round(2.0)
   expect pole.area == pi and pole.inertia_y == pi / 4.0 and pole.torsion_constant == pi / 2.0
 }
+
+test "a rectangle's torsion constant is within 0.5% of Saint-Venant's series" {
+  long = each(1.0, 1.2, 1.5, 2.0, 3.0, 5.0, 10.0, 100.0)
+  var series = 0.0
+  for odd in 1..100 by 2 {
+    series += (F64(odd) * pi * long / 2.0).tanh() / F64(odd).powi(5)
+  }
+
+  exact = long / 3.0 * (1.0 - 192.0 / pi.powi(5) / long * series)
+  expect rectangle(1.0, long).torsion_constant.is_near(exact, 0.005 * exact)
+}

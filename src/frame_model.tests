@@ -1,0 +1,231 @@
+// A slow, plain frame analysis, which works out a whole report from README.md and NOTES.md.
+//
+// It shares no code with the solver, and goes another way at each step: millimeters and newtons,
+// axes from angles, a beam's stiffness from a cantilever's deflections, forces from statics, and
+// one dense table. Keep it so, or one slip would change both.
+import math { pi }
+
+// These have the design file's units.
+pub data Node { place: [F64; 3], is_held: [Bool; 6] = [false; 6], load: [F64; 6] = [0.0; 6] }
+
+pub type Profile = rectangle(F64, F64) | round(F64)
+
+pub data Member {
+  start: Int,
+  end: Int,
+  elastic: F64,
+  shear: F64,
+  profile: Profile,
+  is_pinned: Bool,
+}
+
+pub data Frame { nodes: List<Node>, members: List<Member> }
+
+// A line of the report, where none stands for a dash.
+pub data Row { name: Text, figures: List<F64?> }
+
+type Matrix = List<List<F64>>
+
+const directions = ["x", "y", "z", "rx", "ry", "rz"]
+
+// One of the design's kN or kNm, in N or Nmm.
+const force_units = [1e3, 1e3, 1e3, 1e6, 1e6, 1e6]
+
+pub fn Frame.design(self) -> Text {
+  var text = ""
+  for n, node in @nodes {
+    text.add("joint J{n} {node.place[0]} {node.place[1]} {node.place[2]}\n")
+    for at, direction in directions {
+      if node.is_held[at] { text.add("support J{n} {direction}\n") }
+      if node.load[at] != 0.0 { text.add("load J{n} {direction} {node.load[at]}\n") }
+    }
+  }
+
+  for n, member in @members {
+    text.add("material M{n} {member.elastic} {member.shear}\n")
+    text.add(match member.profile {
+      :rectangle(width, depth) => "section S{n} rectangle {width} {depth}\n"
+      :round(diameter) => "section S{n} round {diameter}\n"
+    })
+
+    ending = if member.is_pinned { " pinned" } else { "" }
+    text.add("beam B{n} J{member.start} J{member.end} M{n} S{n}{ending}\n")
+  }
+
+  text
+}
+
+// The rows of the report's three tables, one after another. The frame has to be stable.
+pub fn Frame.report(self) -> List<Row> {
+  stiffness = @stiffness()
+  loads = List.filled_by(stiffness.size, at => @nodes[at / 6].load[at % 6] * force_units[at % 6])
+  free = List.filled_by(stiffness.size, at => at).filter(at => @is_free(at / 6, at % 6))
+  found = solved(free.map(i => free.map(j => stiffness[i][j])), free.map(i => [loads[i]]))
+  var movements = List.filled(stiffness.size, 0.0), rows = List<Row>()
+  for n, at in free { movements[at] = found[n][0] }
+
+  for n, node in @nodes {
+    rows.push(Row {
+      name: "J{n}",
+      figures: List.filled_by(6, at => {
+        if not node.is_held[at] and not @is_free(n, at) { return none }
+        movements[6 * n + at] * if at < 3 { 1.0 } else { 1000.0 }
+      }),
+    })
+  }
+
+  for n, member in @members {
+    rows.push(Row { name: "B{n}", figures: @member_forces(member, movements) })
+  }
+
+  for n, node in @nodes {
+    if not node.is_held.has(true) { continue }
+    rows.push(Row {
+      name: "J{n}",
+      figures: List.filled_by(6, at => {
+        if not node.is_held[at] { return none }
+        (math.dot(stiffness[6 * n + at], movements) - loads[6 * n + at]) / force_units[at]
+      }),
+    })
+  }
+
+  rows
+}
+
+fn Frame.is_free(self, node: Int, direction: Int) -> Bool {
+  has_angle = @members.any(it => not it.is_pinned and (it.start == node or it.end == node))
+  not @nodes[node].is_held[direction] and (direction < 3 or has_angle)
+}
+
+// Six rows and columns for each node, whether or not it's held.
+fn Frame.stiffness(self) -> Matrix {
+  var total = List.filled(6 * @nodes.size, List.filled(6 * @nodes.size, 0.0))
+  for member in @members {
+    (deformation, forces) = (@deformation(member), @tip_forces(member))
+    for i, row in member.positions() {
+      for j, column in member.positions() {
+        for k in 0..6 { total[row][column] += deformation[k][i] * forces[k][j] }
+      }
+    }
+  }
+
+  total
+}
+
+// N, Vy, Vz, T, My1, My2, Mz1 and Mz2, by statics from the forces on the member's end.
+fn Frame.member_forces(self, member: Member, movements: [F64]) -> List<F64?> {
+  ends = member.positions().map(at => movements[at])
+  tip = @tip_forces(member).map(row => math.dot(row, ends))
+  length = @length(member)
+  [
+    tip[0] / 1e3,
+    -tip[1] / 1e3,
+    -tip[2] / 1e3,
+    tip[3] / 1e6,
+    (tip[2] * length - tip[4]) / 1e6,
+    -tip[4] / 1e6,
+    (tip[1] * length + tip[5]) / 1e6,
+    tip[5] / 1e6,
+  ]
+}
+
+fn Member.positions(self) -> List<Int> {
+  List.filled_by(12, at => if at < 6 { 6 * @start + at } else { 6 * @end + at - 6 })
+}
+
+fn Frame.span(self, member: Member) -> List<F64> {
+  List.filled_by(3, at => (@nodes[member.end].place[at] - @nodes[member.start].place[at]) * 1000.0)
+}
+
+fn Frame.length(self, member: Member) -> F64 { @span(member).sum(part => part * part).sqrt() }
+
+// The member's own x, y and z.
+fn Frame.axes(self, member: Member) -> Matrix {
+  span = @span(member)
+  if max(span[0].abs(), span[1].abs()) < @length(member) / 1e6 {
+    up = if span[2] > 0.0 { 1.0 } else { -1.0 }
+    (x, y) = (span[0] / @length(member), span[1] / @length(member))
+    return [[x, y, up], [0.0, -up, y], [1.0, 0.0, -up * x]]
+  }
+
+  heading = span[1].atan2(span[0])
+  slope = span[2].atan2(span[0].hypot(span[1]))
+  [
+    [slope.cos() * heading.cos(), slope.cos() * heading.sin(), slope.sin()],
+    [-heading.sin(), heading.cos(), 0.0],
+    [-slope.sin() * heading.cos(), -slope.sin() * heading.sin(), slope.cos()],
+  ]
+}
+
+// For each of the twelve movements of its nodes, how far a member's end gets from where a rigid
+// member would have carried it, in the member's own axes.
+fn Frame.deformation(self, member: Member) -> Matrix {
+  axes = @axes(member)
+  var rows = List.filled(6, List.filled(12, 0.0))
+  for k in 0..3 {
+    for i in 0..6 {
+      column = i / 3 * 3 + k
+      (rows[i][column], rows[i][6 + column]) = (-axes[i % 3][k], axes[i % 3][k])
+    }
+
+    rows[1][3 + k] = -@length(member) * axes[2][k]
+    rows[2][3 + k] = @length(member) * axes[1][k]
+  }
+
+  rows
+}
+
+// For each of those movements, the forces on the member's end that it takes.
+fn Frame.tip_forces(self, member: Member) -> Matrix {
+  var forces = solved(member.deflections(@length(member)), @deformation(member))
+  if member.is_pinned {
+    for edit row in forces[1..] { row.fill(0.0) }
+  }
+
+  forces
+}
+
+// The textbook's movements of a cantilever's tip, under each unit force and moment there.
+fn Member.deflections(self, length: F64) -> Matrix {
+  (area, shear_factor, inertia_y, inertia_z, torsion) = match @profile {
+    :rectangle(b, h) =>
+      (b * h, 1.2, b * h.powi(3) / 12.0, h * b.powi(3) / 12.0, roark(max(b, h), min(b, h)))
+    :round(d) => {
+      inertia = pi * d.powi(4) / 64.0
+      (pi * d * d / 4.0, 10.0 / 9.0, inertia, inertia, pi * d.powi(4) / 32.0)
+    }
+  }
+
+  var rows = List.filled(6, List.filled(6, 0.0))
+  rows[0][0] = length / (@elastic * area)
+  rows[3][3] = length / (@shear * torsion)
+  for (shift, turn, inertia, sign) in [(1, 5, inertia_z, 1.0), (2, 4, inertia_y, -1.0)] {
+    rows[shift][shift] =
+      length.powi(3) / (3.0 * @elastic * inertia) + shear_factor * length / (@shear * area)
+    rows[shift][turn] = sign * length * length / (2.0 * @elastic * inertia)
+    rows[turn][shift] = rows[shift][turn]
+    rows[turn][turn] = length / (@elastic * inertia)
+  }
+
+  rows
+}
+
+// A rectangle's torsion constant, in the handbook's own form.
+fn roark(long: F64, short: F64) -> F64 {
+  (a, b) = (long / 2.0, short / 2.0)
+  a * b.powi(3) * (16.0 / 3.0 - 3.36 * b / a * (1.0 - b.powi(4) / (12.0 * a.powi(4))))
+}
+
+// Gauss-Jordan elimination. The table is positive definite, so no rows have to be swapped.
+fn solved(take left: Matrix, take right: Matrix) -> Matrix {
+  for pivot in 0..left.size {
+    for row in 0..left.size {
+      factor = left[row][pivot] / left[pivot][pivot]
+      if row == pivot or factor == 0.0 { continue }
+      for k in pivot..left.size { left[row][k] -= factor * left[pivot][k] }
+      for k in 0..right[row].size { right[row][k] -= factor * right[pivot][k] }
+    }
+  }
+
+  List.filled_by(left.size, row => right[row].map(value => value / left[row][row]))
+}

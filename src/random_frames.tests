@@ -1,0 +1,69 @@
+// Stable frames that use all that a design can say, for comparing the solver with frame_model.
+import math { tau }
+import random { Rng }
+import ./frame_model { Frame, Member, Node }
+
+// A tree of rigid members grows from a clamp, with braces across it. Three more nodes, at the end
+// of the list, hang on pins alone.
+pub fn draw(edit rng: Rng, rigid_nodes: Int) -> Frame {
+  var frame = Frame { nodes: [Node { place: [0.0; 3], is_held: [true; 6] }], members: [] }
+  for n in 1..rigid_nodes {
+    parent = rng.below(n)
+    var node = node_near(frame.nodes[parent], step(edit rng))
+    for at in 0..6 {
+      node.is_held[at] = rng.chance(0.15)
+      node.load[at] = load(edit rng)
+    }
+
+    frame.nodes.push(node)
+    frame.members.push(member(edit rng, parent, n, is_pinned: false))
+    if rng.chance(0.5) {
+      (other, is_pinned) = (rng.below(n), rng.chance(0.5))
+      frame.members.push(member(edit rng, other, n, is_pinned))
+    }
+  }
+
+  for free_axis in 0..3 {
+    (parent, n) = (rng.below(rigid_nodes), frame.nodes.size)
+    var node = node_near(frame.nodes[parent], [length(edit rng), length(edit rng), -2.0])
+    for at in 0..6 {
+      node.is_held[at] = if at < 3 { at != free_axis } else { rng.chance(0.2) }
+      if at < 3 or node.is_held[at] { node.load[at] = load(edit rng) }
+    }
+
+    frame.nodes.push(node)
+    frame.members.push(member(edit rng, parent, n, is_pinned: true))
+  }
+
+  frame
+}
+
+fn node_near(other: Node, step: [F64; 3]) -> Node {
+  Node { place: [other.place[0] + step[0], other.place[1] + step[1], other.place[2] + step[2]] }
+}
+
+// Most members are upright, nearly upright or level, since that's where a section can turn.
+fn step(edit rng: Rng) -> [F64; 3] {
+  lean = [0.0, 0.0, 1e-5, 1e-3, 0.1, 0.7, tau / 4.0, tau / 4.0][rng.below(8)]
+  heading = if rng.chance(0.5) { F64(rng.below(4)) * tau / 4.0 } else { rng.float() * tau }
+  size = length(edit rng) * if rng.chance(0.5) { 1.0 } else { -1.0 }
+  [size * lean.sin() * heading.cos(), size * lean.sin() * heading.sin(), size * lean.cos()]
+}
+
+fn length(edit rng: Rng) -> F64 { 0.5 + 3.0 * rng.float() }
+
+fn load(edit rng: Rng) -> F64 { F64(rng.between(-500, 500)) / 10.0 }
+
+// Either node may be its start.
+fn member(edit rng: Rng, one: Int, other: Int, is_pinned: Bool) -> Member {
+  (start, end) = if rng.chance(0.5) { (one, other) } else { (other, one) }
+  (width, depth) = (F64(rng.between(80, 400)), F64(rng.between(80, 400)))
+  Member {
+    start,
+    end,
+    elastic: F64(rng.between(7000, 20_000)),
+    shear: F64(rng.between(400, 1200)),
+    profile: if rng.chance(0.3) { :round(width) } else { :rectangle(width, depth) },
+    is_pinned,
+  }
+}
