@@ -21,8 +21,8 @@
 ## Other rules
 
 - A structure also counts as unstable if it resists some movement with less than 1e-12 of its
-  joints' own stiffness, since rounding would spoil its figures. A 100 mm wide cantilever of 185 m
-  does. A mechanism is reported even if no load sets it moving.
+  joints' own stiffness, since rounding would spoil its figures. A 100 mm wide cantilever of 132 m
+  does, if it's made of 0.25 m beams. A mechanism is reported even if no load sets it moving.
 - A joint whose beams are all pinned has no angle, and the report shows `-`. A moment on it, or a
   joint with no beams and no support, makes the structure unstable.
 - A beam counts as vertical if it leans by less than a millionth of its length, in x and in y.

@@ -12,9 +12,14 @@ import ./equations { Equations, least_stiffness_share }
 // This equation's unknown is part of a movement that next to nothing resists.
 pub data Mechanism { equation: Int }
 
-// Each round favors a mechanism over a sound movement by the ratio of their stiffnesses, which is
-// thousands at least. The second round covers a first push that happened to miss it.
-const rounds = 2
+// A round overestimates the softest movement's stiffness if little of the push falls on it. But a
+// movement that's too soft gains on the rest each round, by at least the estimate's ratio to the
+// limit. Once those ratios multiply up to this margin, it could only still hide if it got under
+// 1e-8 of the first push. An ordinary bridge is there after one or two rounds.
+const sure_margin = 1e8
+
+// Only a structure that's within a few times the limit gets this far.
+const most_rounds = 20
 
 pub fn check<E>(equations: Equations, factored: fn(Int) -> Block fails E) fails Mechanism | E {
   count = equations.unknowns.size
@@ -24,7 +29,8 @@ pub fn check<E>(equations: Equations, factored: fn(Int) -> Block fails E) fails 
   weights = List.filled_by(count, equation => equations.yardstick(equation).sqrt())
   var rng = random.new(0)  // The seed is fixed, so that every run reports the same.
   var movement = List.filled_by(count, _ => rng.float() - 0.5)
-  for _ in 0..rounds {
+  var margin = 1.0
+  for _ in 0..most_rounds {
     size = norm(movement)
     var values = List.filled(equations.size(), 0.0)
     for at, weight in weights { values[at] = weight * movement[at] / size }
@@ -32,10 +38,14 @@ pub fn check<E>(equations: Equations, factored: fn(Int) -> Block fails E) fails 
     for at, weight in weights { movement[at] = weight * values[at] }
 
     // The push had a size of 1. This is worded so that a NaN fails too.
-    if not (1.0 / norm(movement) > least_stiffness_share) {
+    share = 1.0 / norm(movement)
+    if not (share > least_stiffness_share) {
       equation = movement.find_max_by(part => part.abs()) else panic("there are unknowns")
       fail Mechanism { equation }
     }
+
+    margin *= share / least_stiffness_share
+    if margin > sure_margin { return }
   }
 }
 

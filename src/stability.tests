@@ -75,6 +75,84 @@ test "a kink that's only a rounding error doesn't hold a joint up" {
     != :stable
 }
 
+// Ten equal bars in a line, which only a soft one holds back. Sliding all of them strains just the
+// soft bar, while their joints' own stiffness adds up to that of twenty bars. So this is the share
+// of it that resists sliding, although no pivot's is under twenty times as much.
+fn sliding_chain(share: F64) -> Text {
+  var text = """
+    material soft {10000.0 * 20.0 * share} 500
+    joint anchor -1 5 0
+    support anchor x y z
+
+    """
+  for n in 0..=10 {
+    text.add("joint C{n} {n} 5 0\nsupport C{n} y z\n")
+    if n > 0 { text.add("beam link{n} C{n - 1} C{n} glulam deck pinned\n") }
+  }
+
+  "{text}beam tether anchor C0 soft deck pinned\n"
+}
+
+// The larger the sound part, the less of a random push falls on the chain. One round of the check
+// would then take the chain for many times stiffer than it is.
+test "a movement is too soft just below 1e-12, however much sound structure is beside it" {
+  sound = cantilever(each(1, 20, 100))
+  expect verdict("{sound}{sliding_chain(1.05e-12)}") == :stable
+  expect verdict("{sound}{sliding_chain(each(0.95e-12, 1e-13))}") == :mechanism
+}
+
+test "the joint that's named is one that moves" {
+  equations = equations_of("{cantilever(each(1, 20, 100))}{sliding_chain(1e-13)}")
+  done = factor_in_memory(equations)
+  check(equations, index => done[index]) catch mechanism {
+    unknown = equations.unknowns[mechanism.equation]
+    expect equations.design.joints[unknown.joint].name.starts_with("C") and unknown.direction == :x
+    return
+  }
+
+  panic("the chain slides")
+}
+
+// A joint on a stiff bar along x, and on one along y that has this share of its stiffness.
+fn corner(share: F64) -> Text {
+  """
+    {timber}material soft {10000.0 * share} 500
+    joint A 0 0 0
+    joint B 1 0 0
+    joint C 0 1 0
+    beam stiff A B glulam deck pinned
+    beam soft A C soft deck pinned
+    support A z
+    support B x y z
+    support C x y z
+    """
+}
+
+test "a pivot is too weak just below 1e-12" {
+  expect verdict(corner(1.05e-12)) == :stable
+  expect verdict(corner(0.95e-12)) == :weak_pivot
+}
+
+// By the textbook's first mode, its share is 12.36 EI × 0.25 m / L⁴ over a joint's 2.58e6 kN/m.
+// That's 1e-12 at 131.6 m. The first push nearly misses that mode at the last three lengths here.
+test "a cantilever that's 100 mm wide is too slender from 132 m" {
+  expect verdict(cantilever(524)) == :stable
+  expect verdict(cantilever(each(528, 540, 573, 580, 652))) == :mechanism
+}
+
+test "an ordinary bridge is checked in two rounds at most" {
+  equations = equations_of(each(cantilever(40), random_frame(1, 25)))
+  done = factor_in_memory(equations)
+  var reads = 0
+  check(equations, index => {
+    reads += 1
+    done[index]
+  })
+
+  // A round reads each block forward and backward.
+  expect reads <= 2 * 2 * done.size
+}
+
 // Whether these rows are independent enough to fix every column, by exact elimination modulo a
 // prime that's larger than these small trusses' determinants.
 fn has_full_rank(take rows: List<List<Int>>, columns: Int) -> Bool {
@@ -125,4 +203,60 @@ test "a pinned truss is stable just when no movement leaves every bar's length a
   }
 
   expect 50 < stable_count < 250
+}
+
+// The six sums that stay zero if a rigid beam moves as one piece. Joint n's movements are in the
+// columns from 6n, and `span` runs from joint a to joint b.
+fn rigid_constraints(a: Int, b: Int, span: [Int], columns: Int) -> List<List<Int>> {
+  var rows = List.filled(6, List.filled(columns, 0))
+  for at in 0..6 { (rows[at][6 * a + at], rows[at][6 * b + at]) = (-1, 1) }
+  for axis in 0..3 {
+    (next, last) = ((axis + 1) % 3, (axis + 2) % 3)
+    (rows[axis][6 * a + 3 + next], rows[axis][6 * a + 3 + last]) = (-span[last], span[next])
+  }
+
+  rows
+}
+
+// Ten joints often take two blocks.
+test "a frame with pins and partial supports is stable just when nothing can move unstrained" {
+  var rng = random.new(2), stable_count = 0
+  for _ in 0..200 {
+    places = rng.sample(List.filled_by(27, cell => cell), 10)
+      .map(cell => [cell % 3 * 11, cell / 3 % 3 * 7, cell / 9 * 3])
+    var design = copy timber, rows = List<List<Int>>(), has_angle = [false; 10]
+    for b, place in places {
+      design.add("joint J{b} {place[0]}e-1 {place[1]}e-1 {place[2]}e-1\n")
+      for a in 0..b {
+        span = List.filled_by(3, axis => place[axis] - places[a][axis])
+        constraints = rigid_constraints(a, b, span, 60)
+        if rng.chance(0.15) {
+          design.add("beam {a}-{b} J{a} J{b} glulam deck\n")
+          rows.extend(constraints)
+          (has_angle[a], has_angle[b]) = (true, true)
+        } else if rng.chance(0.45) {
+          design.add("beam {a}-{b} J{a} J{b} glulam deck pinned\n")
+          rows.push(List.filled_by(60, at => [0, 1, 2].sum(k => span[k] * constraints[k][at])))
+        }
+      }
+    }
+
+    for column in 0..60 {
+      (joint, at) = (column / 6, column % 6)
+      is_held = rng.chance(0.2)
+      if is_held {
+        design.add("support J{joint} {["x", "y", "z", "rx", "ry", "rz"][at]}\n")
+      }
+
+      if is_held or (at >= 3 and not has_angle[joint]) {
+        rows.push(List.filled_by(60, other => if other == column { 1 } else { 0 }))
+      }
+    }
+
+    is_rigid = has_full_rank(rows, 60)
+    expect (verdict(design) == :stable) == is_rigid
+    if is_rigid { stable_count += 1 }
+  }
+
+  expect 40 < stable_count < 160
 }
