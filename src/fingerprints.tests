@@ -1,4 +1,5 @@
-import ./samples { cantilever, equations_of, factor_in_memory, random_frame }
+import ./cholesky
+import ./samples { cantilever, equations_of, factor_in_memory, random_frame, timber }
 
 // The blocks of the new design that the old one's can't stand in for.
 fn changed_blocks(old_text: Str, new_text: Str) -> List<Int> {
@@ -44,4 +45,47 @@ test "a block that keeps its fingerprint keeps its factor, whichever beam change
   for index, block in factor_in_memory(equations_of(changed_text)) {
     if not changed.has(index) { expect block == before[index] }
   }
+}
+
+// The tie only acts along x, where the tip is held. So it adds no coefficient, but it makes the
+// tip so stiff that its other pivots count as next to nothing.
+test "a beam that only changes the least pivots spoils their block" {
+  text = """
+    {cantilever(16)}material rigid 1e20 1e20
+    joint wall 5 0 0
+    support wall x y z
+    support J16 x
+
+    """
+  tied = "{text}beam tie J16 wall rigid deck pinned"
+  expect equations_of(text).assemble(1) == equations_of(tied).assemble(1)
+  expect factor_in_memory(equations_of(text)) succeeds
+  expect factor_in_memory(equations_of(tied)) fails cholesky.WeakPivot { .. }
+  expect changed_blocks(text, tied) == [1]
+}
+
+// Each pair has the same least pivots, and coefficients that differ only in sign, in place or in
+// their last bits.
+test "a change that keeps every joint's own stiffness spoils the block too" {
+  (before, after) =
+    each(("2 1 0", "2 -1 0"), ("2 1 0", "2 0 1"), ("2 1e-20 0", "2 1.0000000000000002e-20 0"))
+
+  expect equations_of(bar_to(before)).least_pivots(0) == equations_of(bar_to(after)).least_pivots(0)
+  expect changed_blocks(bar_to(before), bar_to(after)) == [0]
+}
+
+fn bar_to(end: Str) -> Text {
+  "{timber}joint A 0 0 0\njoint B {end}\nbeam b A B glulam deck pinned\nsupport A x y z"
+}
+
+test "a change reaches a later block past one that it leaves alone" {
+  text = "{cantilever(25)}support J9 x y z rx ry rz\nbeam stay J3 J20 glulam deck pinned"
+  expect changed_blocks(text, text.replace("J2 glulam deck", "J2 glulam heavy")) == [0, 2]
+}
+
+// Only its fingerprint says which block is in the stage.
+test "blocks with the same coefficients have different fingerprints" {
+  equations = equations_of("{cantilever(18)}support J9 x y z rx ry rz\nsupport J18 x y z rx ry rz")
+  expect equations.assemble(0).columns == equations.assemble(1).columns
+  expect of_blocks(equations)[0] != of_blocks(equations)[1]
 }

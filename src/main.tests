@@ -6,7 +6,7 @@ import server/scenarios {
   CommandResult, check_concurrent, power_loss, read_file, read_file_bytes, run_command, write_file,
 }
 import ./frame_model { Frame }
-import ./random_frames
+import ./random_frames { Change }
 import ./samples { cantilever, girder, swing_bridge, timber }
 
 fn with_design(text: Str, scene: fn()) {
@@ -92,6 +92,31 @@ test "the model agrees on a brace that leans by just under a millionth" with sce
   var rng = random.new(3371)
   frame = random_frames.draw(edit rng, 11)
   with_design(frame.design(), () => expect_report_of(frame, run_command("design work")))
+}
+
+// Each change follows a run that was allowed this many blocks.
+type Changes = List<(Installment?, Change)> where it.size <= 4
+type Installment = Int where 0 <= it <= 3
+
+test "after any changes and pauses, the report is the model's and the file is a fresh one" (
+  seed: Int,
+  changes: Changes,
+) with scenarios {
+  var rng = random.new(seed)
+  var frame = random_frames.draw(edit rng, 30)
+  with_design(frame.design(), () => {
+    for (most, change) in changes {
+      limit = most.map(blocks => " --max-blocks {blocks}") else ""
+      expect run_command("design work{limit}").exit_code is 0 | 4
+      random_frames.change(edit rng, edit frame, change)
+      write_file("design", frame.design())
+    }
+
+    resumed = run_command("design work")
+    expect_report_of(frame, resumed)
+    expect resumed.stdout == run_command("design fresh").stdout
+    expect read_file_bytes("work") == read_file_bytes("fresh")
+  })
 }
 
 const footbridge: [u8] = embed "../examples/footbridge.txt"

@@ -38,6 +38,27 @@ pub fn draw(edit rng: Rng, rigid_nodes: Int) -> Frame {
   frame
 }
 
+pub type Change = section | material | nudge | move | add_brace | unpin | support | load
+
+// One change of the kind that a designer makes. It leaves the frame stable.
+pub fn change(edit rng: Rng, edit frame: Frame, kind: Change) {
+  rigid_nodes = frame.nodes.size - 3
+  (node, at) = (rng.between(1, rigid_nodes - 1), rng.below(frame.members.size))
+  match kind {
+    :section => frame.members[at].profile = :round(F64(rng.between(80, 400)))
+    :material => frame.members[at].shear += 1.0
+    :nudge => frame.nodes[node].place[2] += 1e-9
+    :move => frame.nodes[node].place[rng.below(3)] += 4.0 + rng.float()
+    :add_brace => {
+      (other, is_pinned) = (rng.below(node), rng.chance(0.5))
+      frame.members.push(member(edit rng, other, node, is_pinned))
+    }
+    :unpin => frame.members[at].is_pinned = false
+    :support => frame.nodes[node].is_held[rng.below(6)] = rng.chance(0.5)
+    :load => frame.nodes[node].load[rng.below(6)] = load(edit rng)
+  }
+}
+
 fn node_near(other: Node, step: [F64; 3]) -> Node {
   Node { place: [other.place[0] + step[0], other.place[1] + step[1], other.place[2] + step[2]] }
 }
