@@ -21,6 +21,7 @@ pub type Equations {
   beams_by_block: List<List<Size>> = [],
   joint_stiffness: JointValues,
 }
+  claim every index, shape in @shapes { shape.index == index }
 
 pub fn Equations.new(take design: Design) -> Equations {
   unknowns = find_unknowns(design)

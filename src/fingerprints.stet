@@ -8,6 +8,8 @@ import ./equations { Equations }
 pub type Fingerprint = [u8; 32]
 
 pub fn of_blocks(equations: Equations) -> List<Fingerprint> {
+  claim result.size == equations.shapes.size
+
   var fingerprints = List<Fingerprint>()
   for index, shape in equations.shapes {
     var inputs = List<u8>()

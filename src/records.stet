@@ -20,16 +20,36 @@ const columns_at = 48
 const column_size = 8 * height
 
 pub fn size(shape: Shape) -> Int {
+  claim result > 0 and result % page_size == 0
+
   (columns_at + shape.width() * column_size).round_up(page_size)
 }
 
+// The value that a record has in this column and row.
+spec fn value_at(record: [u8], at: Int, row: Int) -> F64 {
+  F64.from_bits(record.le64(columns_at + at * column_size + 8 * row) else 0)
+}
+
+// Whether a record has these as its first columns.
+spec fn has_columns(record: [u8], columns: [Column]) -> Bool {
+  every at, column in columns {
+    every row, value in column { identical(value_at(record, at, row), value) }
+  }
+}
+
 pub fn encode(block: Block, fingerprint: Fingerprint) -> List<u8> {
+  // What's written is taken for a whole record in the same state.
+  claim result.size == size(block.shape)
+  claim state_of(result, block.shape, fingerprint) == block.state
+  claim has_columns(result, block.columns)
+
   var record = List.filled(size(block.shape), u8(0))
   record.store_le64(state_at, u64(Int(block.state)))
   record[fingerprint_at..columns_at].copy_from(fingerprint)
   for at, column in block.columns {
-    edit bytes = record[columns_at + at * column_size..][..column_size]
-    for row, value in column { bytes.store_le64(8 * row, value.bits()) }
+    invariant has_columns(record, block.columns[..at])
+
+    encode_column(edit record[columns_at + at * column_size..][..column_size], column)
   }
 
   record.store_le64(0, checksum(record))
@@ -59,6 +79,10 @@ pub fn state_of(record: [u8], shape: Shape, fingerprint: Fingerprint) -> State? 
 
 pub fn decode(record: [u8], shape: Shape, fingerprint: Fingerprint) -> Block? {
   claim result?.state == state_of(record, shape, fingerprint)
+  claim if result is some(block) { block.shape == shape }
+  claim if result is some(block) {
+    block.columns.size == shape.width() and has_columns(record, block.columns)
+  }
 
   state = try state_of(record, shape, fingerprint)
   columns = List.filled_by(
@@ -68,8 +92,20 @@ pub fn decode(record: [u8], shape: Shape, fingerprint: Fingerprint) -> Block? {
   Block { shape, state, columns }
 }
 
+fn encode_column(edit bytes: [u8], column: Column) {
+  require bytes.size == column_size
+  claim every row, value in column { bytes.le64(8 * row) == value.bits() }
+
+  for row, value in column {
+    invariant every done in 0..row { bytes.le64(8 * done) == column[done].bits() }
+
+    bytes.store_le64(8 * row, value.bits())
+  }
+}
+
 fn decode_column(bytes: [u8]) -> Column {
   require bytes.size == column_size
+  claim every row, value in result { identical(value, F64.from_bits(bytes.load_le64(8 * row))) }
 
   var column = [0.0; height]
   for row in 0..height { column[row] = F64.from_bits(bytes.load_le64(8 * row)) }
@@ -77,3 +113,11 @@ fn decode_column(bytes: [u8]) -> Column {
 }
 
 fn checksum(record: [u8]) -> u64 { xxh.xxh64(record[state_at..]) }
+
+// A block reads back with every value as it was written.
+pub proof fn reads_back(block: Block, fingerprint: Fingerprint) {
+  require block.columns.size == block.shape.width()
+  claim if decode(encode(block, fingerprint), block.shape, fingerprint) returns decoded {
+    decoded is some(read_back) and identical(read_back, block)
+  }
+}

@@ -28,10 +28,25 @@ pub table Refusal | message: Str {
 
 type Slot { shape: Shape, fingerprint: Fingerprint, offset: Int }
 
+spec fn Slot.end(self) -> Int { @offset + records.size(@shape) }
+
 pub type WorkFile { file: io.File, slots: List<Slot>, stage_offset: Int }
+  claim every index, slot in @slots { slot.shape.index == index }
+
+  // The header, the blocks and the stage each have whole pages of their own.
+  claim @stage_offset >= page_size and @stage_offset % page_size == 0
+  claim every slot in @slots {
+    slot.offset >= page_size and slot.offset % page_size == 0 and slot.end() <= @stage_offset
+  }
+
+  claim every later in 0..@slots.size {
+    every earlier in 0..later { @slots[earlier].end() <= @slots[later].offset }
+  }
 
 // Opens or creates the file, and locks it until it's dropped.
 pub fn open(path: Path, equations: Equations) -> WorkFile {
+  claim if succeeds { result.slots.map(slot => slot.shape) == equations.shapes }
+
   var slots = List<Slot>(), offset = page_size
   for index, fingerprint in fingerprints.of_blocks(equations) {
     shape = equations.shapes[index]
