@@ -31,7 +31,7 @@ spec fn value_at(record: [u8], at: Int, row: Int) -> F64 {
 }
 
 // Whether a record has these as its first columns.
-spec fn has_columns(record: [u8], columns: [Column]) -> Bool {
+pub spec fn has_columns(record: [u8], columns: [Column]) -> Bool {
   every at, column in columns {
     every row, value in column { identical(value_at(record, at, row), value) }
   }
@@ -63,6 +63,14 @@ pub fn state_of(record: [u8], shape: Shape, fingerprint: Fingerprint) -> State? 
     record[16..48] == fingerprint[..]
       and record.le64(0) == xxh.xxh64(record[8..])
       and record.le64(8) == if state is :factored { u64(1) } else { u64(0) }
+  }
+
+  // No good record is turned down.
+  claim if record.size == size(shape)
+      and record[16..48] == fingerprint[..]
+      and record.le64(0) == xxh.xxh64(record[8..])
+      and record.le64(8) is some(0) | some(1) {
+    result is not none
   }
 
   if record.size != size(shape) or record[fingerprint_at..columns_at] != fingerprint[..] {

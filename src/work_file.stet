@@ -30,6 +30,20 @@ type Slot { shape: Shape, fingerprint: Fingerprint, offset: Int }
 
 spec fn Slot.end(self) -> Int { @offset + records.size(@shape) }
 
+// The state of this slot's block, if a file with these contents has it whole at `start`.
+spec fn Slot.state_at(self, contents: List<u8>, start: Int) -> State? {
+  record = try contents.slice(start, start + records.size(@shape))
+  records.state_of(record, @shape, @fingerprint)
+}
+
+// Whether a file with these contents has this very block at `start`, with this slot's fingerprint.
+spec fn Slot.has_at(self, contents: List<u8>, start: Int, block: Block) -> Bool {
+  @state_at(contents, start) == block.state
+    and block.shape == @shape
+    and block.columns.size == @shape.width()
+    and records.has_columns(contents[start..start + records.size(@shape)], block.columns)
+}
+
 pub type WorkFile { file: io.File, slots: List<Slot>, stage_offset: Int }
   claim every index, slot in @slots { slot.shape.index == index }
 
@@ -81,6 +95,13 @@ fn is_unwritten(file: io.File) -> Bool {
 
 // The state of the block in its own place. It's none if that's missing, torn or another design's.
 pub fn WorkFile.stored_state(self, index: Int) -> State? {
+  claim never uses files except [files.read]
+  claim every contents: List<u8> {
+    if succeeds and io.holds(@file.name, contents) {
+      result == @slots[index].state_at(contents, @slots[index].offset)
+    }
+  }
+
   slot = @slots[index]
   record = try @file.read_exact(slot.offset, records.size(slot.shape))
   records.state_of(record, slot.shape, slot.fingerprint)
@@ -88,6 +109,17 @@ pub fn WorkFile.stored_state(self, index: Int) -> State? {
 
 // The factored block that's whole in the stage, if it's one of this design's.
 pub fn WorkFile.staged_block(self) -> Block? {
+  claim never uses files except [files.read]
+  claim if succeeds and result is some(block) { block.state is :factored }
+  claim every contents: List<u8> {
+    if succeeds and io.holds(@file.name, contents) {
+      match result {
+        some(block) => @slots[block.shape.index].has_at(contents, @stage_offset, block)
+        none => every slot in @slots { slot.state_at(contents, @stage_offset) != :factored }
+      }
+    }
+  }
+
   largest = try @slots.map(slot => records.size(slot.shape)).max()
   var stage = List.filled(largest, u8(0))
   size = @file.read_at(@stage_offset, edit stage)
@@ -104,7 +136,16 @@ pub fn WorkFile.staged_block(self) -> Block? {
 
 // Reads a block that the caller knows to be in this state.
 pub fn WorkFile.read(self, index: Int, state: State) -> Block {
-  claim if succeeds { result.state == state }
+  claim never uses files except [files.read]
+  claim if succeeds {
+    result.state == state and result.shape == @slots[index].shape
+  }
+
+  claim every contents: List<u8> {
+    if succeeds and io.holds(@file.name, contents) {
+      @slots[index].has_at(contents, @slots[index].offset, result)
+    }
+  }
 
   slot = @slots[index]
   record = @file.read_exact(slot.offset, records.size(slot.shape)) else fail Refusal.changed

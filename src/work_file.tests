@@ -77,3 +77,21 @@ test "only one run has the file at a time" {
   expect open("work", equations) fails Refusal.in_use
   first.trim()
 }
+
+// When earlier blocks shrink, the stage moves back to where an old record may begin.
+test "coefficients that lie where the stage is aren't taken for an update's result" {
+  equations = equations_of(cantilever(16))
+  work = open("work", equations)
+  work.assemble(equations, [0, 1])
+  Fs.files["work"].extend(records.encode(equations.assemble(1), work.slots[1].fingerprint))
+  expect work.staged_block() is none
+}
+
+test "a block that's damaged or cut off during a run isn't used" {
+  equations = equations_of(cantilever(16))
+  work = open("work", equations)
+  work.assemble(equations, [0, 1])
+  at = work.slots[1].offset + 100
+  if each(false, true) { Fs.files["work"].truncate(at) } else { Fs.files["work"][at] ^= 1 }
+  expect work.read(1, :assembled) fails Refusal.changed
+}
