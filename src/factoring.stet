@@ -33,6 +33,8 @@ pub fn unfinished(states: [State?]) -> List<Int> {
 
 // Updates the unfinished blocks, or only the first `most` of them, and returns how many are left.
 pub fn advance(work: WorkFile, equations: Equations, states: [State?], most: Size? = none) -> Int {
+  proved require work.is_for(equations)
+
   // A finished block is never updated or assembled again, and no block is updated twice.
   claim before update_block(_, _, index) {
     0 <= index < states.size

@@ -57,9 +57,20 @@ pub type WorkFile { file: io.File, slots: List<Slot>, stage_offset: Int }
     every earlier in 0..later { @slots[earlier].end() <= @slots[later].offset }
   }
 
+// Whether the file was opened for these equations.
+pub spec fn WorkFile.is_for(self, equations: Equations) -> Bool {
+  @slots.map(slot => slot.shape) == equations.shapes
+    and @slots.map(slot => slot.fingerprint) == fingerprints.of_blocks(equations)
+}
+
+// Whether the block has the shape of its place in the file.
+pub spec fn WorkFile.has_place_for(self, block: Block) -> Bool {
+  @slots.get(block.shape.index)?.shape == block.shape
+}
+
 // Opens or creates the file, and locks it until it's dropped.
 pub fn open(path: Path, equations: Equations) -> WorkFile {
-  claim if succeeds { result.slots.map(slot => slot.shape) == equations.shapes }
+  claim if succeeds { result.is_for(equations) }
 
   var slots = List<Slot>(), offset = page_size
   for index, fingerprint in fingerprints.of_blocks(equations) {
@@ -110,7 +121,7 @@ pub fn WorkFile.stored_state(self, index: Int) -> State? {
 // The factored block that's whole in the stage, if it's one of this design's.
 pub fn WorkFile.staged_block(self) -> Block? {
   claim never uses files except [files.read]
-  claim if succeeds and result is some(block) { block.state is :factored }
+  claim if succeeds and result is some(block) { block.state is :factored and @has_place_for(block) }
   claim every contents: List<u8> {
     if succeeds and io.holds(@file.name, contents) {
       match result {
@@ -157,6 +168,26 @@ pub fn WorkFile.read(self, index: Int, state: State) -> Block {
 // Writes these blocks' coefficients, in rising order. They need no staging, since writing them
 // again gives the same bytes.
 pub fn WorkFile.assemble(self, equations: Equations, indexes: [Int]) {
+  proved require @is_for(equations)
+  claim never uses files except [io.File.write_at, sync]
+
+  // It writes these blocks' coefficients in their own places, and nothing else.
+  claim before io.File.write_at(_, offset, bytes) {
+    any index in indexes {
+      @slots.get(index) is some(slot)
+        and offset == slot.offset
+        and bytes == records.encode(equations.assemble(index), slot.fingerprint)
+    }
+  }
+
+  claim if succeeds {
+    every index in indexes { io.File.write_at(at: @slots[index].offset) returned _ }
+  }
+
+  claim if succeeds {
+    after io.File.write_at returned _ { io.File.sync returned _ }
+  }
+
   first = indexes.first() else return
   for index in indexes {
     slot = @slots[index]
@@ -169,6 +200,17 @@ pub fn WorkFile.assemble(self, equations: Equations, indexes: [Int]) {
 // Replaces a block's coefficients with the result of its update. At every moment, the disk has
 // either the whole coefficients or the whole result.
 pub fn WorkFile.commit(self, block: Block) {
+  proved require block.state is :factored and @has_place_for(block)
+  spec place = @slots[block.shape.index].offset
+  spec wanted = records.encode(block, @slots[block.shape.index].fingerprint)
+
+  // It writes nothing but this block, and if it succeeds, the block is safe in its own place.
+  claim before write_durably(_, offset, bytes) {
+    bytes == wanted and (offset == @stage_offset or offset == place)
+  }
+
+  claim if succeeds { write_durably(offset: place, bytes: wanted) returned _ }
+
   // Nothing is overwritten until the same bytes are safe in the stage.
   claim before write_durably(_, offset, bytes) {
     offset == @stage_offset or write_durably(offset: @stage_offset, bytes: bytes) returned _
@@ -184,6 +226,15 @@ pub fn WorkFile.commit(self, block: Block) {
 
 // Finishes a commit that was interrupted, by copying the staged block to its place.
 pub fn WorkFile.restore(self, staged: Block) {
+  proved require staged.state is :factored and @has_place_for(staged)
+  spec place = @slots[staged.shape.index].offset
+  spec wanted = records.encode(staged, @slots[staged.shape.index].fingerprint)
+
+  // The stage is left alone, since it may have the only whole copy.
+  claim before write_durably(_, offset, bytes) { offset == place and bytes == wanted }
+  claim if succeeds { write_durably(offset: place, bytes: wanted) returned _ }
+  claim never uses files except [write_durably]
+
   slot = @slots[staged.shape.index]
   write_durably(@file, slot.offset, records.encode(staged, slot.fingerprint))
 }
@@ -192,6 +243,14 @@ pub fn WorkFile.restore(self, staged: Block) {
 // any damage in the header's page. So once every block is factored, the file's bytes don't depend
 // on its history.
 pub fn WorkFile.trim(self) {
+  // It touches neither the header's text nor a block.
+  claim before write_durably(_, offset, bytes) {
+    offset == header.size and offset + bytes.size == page_size
+  }
+
+  claim before io.File.resize(_, size) { size == @stage_offset }
+  claim never uses files except [files.read, write_durably, io.File.resize, sync]
+
   if @file.read_exact(header.size, padding.size) != padding {
     write_durably(@file, header.size, padding)
   }
@@ -202,6 +261,9 @@ pub fn WorkFile.trim(self) {
 }
 
 fn write_durably(file: io.File, offset: Int, bytes: [u8]) {
+  claim before io.File.write_at(_, at, data) { at == offset and data == bytes }
+  claim before sync(_, unsynced_from) { unsynced_from == offset }
+  claim never uses files except [io.File.write_at, sync]
   claim if succeeds { io.File.write_at(at: offset, data: bytes) returned _ }
   claim if succeeds {
     after io.File.write_at returned _ { io.File.sync returned _ }
@@ -214,6 +276,10 @@ fn write_durably(file: io.File, offset: Int, bytes: [u8]) {
 // After a failed sync, Linux still reads back the bytes that it has lost, and no later sync saves
 // them. So they're cut off, or the next run would take them for finished work.
 fn sync(file: io.File, unsynced_from: Int) {
+  claim before Disk.truncate_and_reopen(_, size) { size == unsynced_from and io.File.sync failed _ }
+  claim succeeds or Disk.truncate_and_reopen called
+  claim never uses files except [io.File.sync, Disk.truncate_and_reopen]
+
   file.sync() catch error {
     // If this fails too, the checksums will show the loss once the bytes have left memory.
     _ = Disk.truncate_and_reopen(file.handle, unsynced_from)
