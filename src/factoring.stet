@@ -1,14 +1,65 @@
 // Brings a work file from whatever a kill or an earlier design left in it to the factor of this
 // design's table.
+import io
 import ./blocks { State }
 import ./cholesky
 import ./equations { Equations }
 import ./work_file { WorkFile }
 
+// Whether the file was found to have this block's result, in its place or in the stage.
+pub spec fn was_found_finished(index: Int) -> Bool {
+  WorkFile.stored_state(index: index) returned some(:factored)
+    or any WorkFile.staged_block(_) returned some(staged) { staged.shape.index == index }
+}
+
 // Finishes any interrupted commit, and returns each block's state. That's none for a block whose
 // coefficients have to be assembled.
 pub fn recover(work: WorkFile, equations: Equations) -> List<State?> {
-  var states = List.filled_by(equations.shapes.size, index => work.stored_state(index))
+  proved require work.is_for(equations)
+
+  // The states are the file's own.
+  claim if succeeds {
+    result.size == equations.shapes.size and WorkFile.staged_block returned _
+  }
+
+  claim if succeeds {
+    every index, state in result {
+      if was_found_finished(index) {
+        state == :factored
+      } else {
+        WorkFile.stored_state(index: index) returned state
+      }
+    }
+  }
+
+  // All that it may write is the staged block, and only over one that isn't finished.
+  claim never uses files except [WorkFile.stored_state, WorkFile.staged_block, WorkFile.restore]
+  claim before WorkFile.restore(_, block) {
+    WorkFile.staged_block returned some(block)
+      and WorkFile.stored_state(index: block.shape.index) returned none | some(:assembled)
+      and not WorkFile.restore called
+  }
+
+  // A staged block is back in its place before the stage can be used again.
+  claim if succeeds {
+    every index, state in result {
+      state != :factored
+        or WorkFile.stored_state(index: index) returned some(:factored)
+        or any WorkFile.restore(_, block) returned _ { block.shape.index == index }
+    }
+  }
+
+  var states = List<State?>()
+  for index in 0..equations.shapes.size {
+    invariant states.size == index
+    invariant every done, state in states { WorkFile.stored_state(index: done) returned state }
+    invariant every WorkFile.stored_state(_, done) returned state {
+      0 <= done < index and states[done] == state
+    }
+
+    states.push(work.stored_state(index))
+  }
+
   if work.staged_block() is some(staged) and states[staged.shape.index] != :factored {
     work.restore(staged)
     states[staged.shape.index] = :factored
@@ -48,6 +99,11 @@ pub fn advance(work: WorkFile, equations: Equations, states: [State?], most: Siz
 
   claim never uses files except [update_block, WorkFile.assemble, WorkFile.trim]
 
+  // The stage isn't used again or removed while it may have the only whole copy of a block.
+  claim before update_block(_, _, _) { WorkFile.commit never failed }
+  claim before WorkFile.trim(_) { WorkFile.commit never failed }
+  claim if succeeds { WorkFile.trim returned _ }
+
   // If none are left, then none was skipped. And none are left unless there was a limit.
   claim if succeeds and result == 0 {
     every index in 0..states.size {
@@ -61,7 +117,11 @@ pub fn advance(work: WorkFile, equations: Equations, states: [State?], most: Siz
   work.assemble(equations, pending.filter(index => states[index] is none))
 
   installment = pending.first_items(most else pending.size)
-  for index in installment {
+  for at, index in installment {
+    invariant WorkFile.commit never failed
+    invariant every done in installment[..at] { update_block(index: done) returned _ }
+    invariant every later in installment[at..] { not update_block(index: later) called }
+
     update_block(work, equations, index) catch cholesky.WeakPivot(weak) {
       work.trim()
       fail weak
@@ -73,8 +133,31 @@ pub fn advance(work: WorkFile, equations: Equations, states: [State?], most: Siz
 }
 
 fn update_block(work: WorkFile, equations: Equations, index: Int) {
+  proved require work.is_for(equations)
+
+  // It updates this block's stored coefficients once, and commits just that result.
+  claim cholesky.update.calls.size <= 1
+  claim before cholesky.update(block, least_pivots, _) {
+    WorkFile.read(index: index, state: :assembled) returned block
+      and identical(least_pivots, equations.least_pivots(index))
+  }
+
+  claim before WorkFile.commit(_, block) {
+    block.shape.index == index and cholesky.update returned block
+  }
+
+  // It builds on no blocks but those whose fingerprints are part of this one's.
+  claim before WorkFile.read(_, other, state) {
+    if state is :assembled {
+      other == index
+    } else {
+      equations.shapes[index].first_needed() <= other < index
+    }
+  }
+
   claim WorkFile.commit.calls.size <= 1
   claim if succeeds { WorkFile.commit returned _ }
+  claim fails io.Error or WorkFile.commit never failed
   claim before WorkFile.commit(_, block) { block.state is :factored }
   claim never uses files except [WorkFile.read, WorkFile.commit]
 

@@ -10,7 +10,32 @@ import ./factoring
 import ./report
 import ./results
 import ./stability
-import ./work_file
+import ./work_file { WorkFile }
+
+// No block is updated twice in a run, or at all if the file already had its result.
+claim before factoring.update_block(_, _, index) {
+  factoring.recover returned _
+    and not factoring.was_found_finished(index)
+    and not factoring.update_block(index: index) called
+}
+
+claim never uses cholesky.update except [factoring.update_block]
+
+// Coefficients are only written where the file had nothing valid, and before any update.
+claim before WorkFile.assemble(_, _, indexes) {
+  not factoring.update_block called and every index in indexes {
+    WorkFile.stored_state(index: index) returned none and not factoring.was_found_finished(index)
+  }
+}
+
+// Figures are only worked out once every block has been found finished, or has been updated.
+claim before results.find(equations, _) {
+  every index in 0..equations.shapes.size {
+    factoring.was_found_finished(index) or factoring.update_block(index: index) returned _
+  }
+}
+
+claim never uses files except [files.read, work_file.open, factoring.recover, factoring.advance]
 
 // Finds a bridge's movements and beam forces. It keeps its progress in the file WORK, so after an
 // interruption or a change to DESIGN, run the same command again.
