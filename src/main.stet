@@ -1,7 +1,7 @@
 // bridge DESIGN WORK [--max-blocks N]
 import cli
 import io
-import system
+import system { Disk }
 import ./blocks { State }
 import ./cholesky
 import ./design_file
@@ -36,6 +36,22 @@ claim before results.find(equations, _) {
 }
 
 claim never uses files except [files.read, work_file.open, factoring.recover, factoring.advance]
+
+// One file is opened for writing, and it's only changed under its lock, and if it's a work file.
+claim before io.open_to_write(_, _, _) { not io.open_to_write called }
+claim before io.File.write_at(_, _, _) { work_file.is_ours() }
+claim before io.File.resize(_, _) { work_file.is_ours() }
+claim before Disk.truncate_and_reopen(_, _) { work_file.is_ours() }
+
+claim never uses files except [
+  files.read,
+  io.open_to_write,
+  io.File.lock,
+  io.File.write_at,
+  io.File.resize,
+  io.File.sync,
+  Disk.truncate_and_reopen,
+]
 
 // Finds a bridge's movements and beam forces. It keeps its progress in the file WORK, so after an
 // interruption or a change to DESIGN, run the same command again.

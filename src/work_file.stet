@@ -68,9 +68,23 @@ pub spec fn WorkFile.has_place_for(self, block: Block) -> Bool {
   @slots.get(block.shape.index)?.shape == block.shape
 }
 
+// Whether this run has locked the file, and has found that it's a work file or may become one.
+pub spec fn is_ours() -> Bool {
+  io.File.lock(shared: false) returned _
+    and (has_header returned true or is_unwritten returned true)
+}
+
 // Opens or creates the file, and locks it until it's dropped.
 pub fn open(path: Path, equations: Equations) -> WorkFile {
   claim if succeeds { result.is_for(equations) }
+
+  // What it finds in the file can't be another run's work in progress.
+  claim before has_header(_) { io.File.lock(shared: false) returned _ }
+  claim before is_unwritten(_) { io.File.lock(shared: false) returned _ }
+
+  // It writes nothing but the header, and what it hands on is on the disk.
+  claim before io.File.write_at(_, offset, bytes) { offset == 0 and bytes == header.bytes }
+  claim if succeeds { io.File.sync returned _ }
 
   var slots = List<Slot>(), offset = page_size
   for index, fingerprint in fingerprints.of_blocks(equations) {
@@ -82,7 +96,7 @@ pub fn open(path: Path, equations: Equations) -> WorkFile {
   file = io.open_to_write(path)
   if file.stat().kind is not :file { fail Refusal.foreign }
   file.lock(wait: lock_wait) catch io.Error { reason: :busy, .. } { fail Refusal.in_use }
-  if file.read_exact(0, header.size) is some(start) and start == header.bytes {
+  if has_header(file) {
     // A killed run's last write may only be in memory, and this run is about to rely on it.
     sync(file, unsynced_from: 0)
   } else if is_unwritten(file) {
@@ -94,8 +108,26 @@ pub fn open(path: Path, equations: Equations) -> WorkFile {
   WorkFile { file, slots, stage_offset: offset }
 }
 
+fn has_header(file: io.File) -> Bool {
+  claim never uses files except [files.read]
+  claim every contents: List<u8> {
+    if succeeds and io.holds(file.name, contents) { result == contents.starts_with(header) }
+  }
+
+  file.read_exact(0, header.size) is some(start) and start == header.bytes
+}
+
 // Whether the file is empty, or holds what a power cut left of its header.
 fn is_unwritten(file: io.File) -> Bool {
+  claim never uses files except [files.read]
+  claim every contents: List<u8> {
+    if succeeds and io.holds(file.name, contents) {
+      result
+        == (contents.size <= header.size
+          and every at, byte in contents { byte == 0 or byte == header[at] })
+    }
+  }
+
   if file.size() > header.size { return false }
   for at, byte in file.read_all() {
     if byte != 0 and byte != header.get(at) { return false }
