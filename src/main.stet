@@ -80,6 +80,20 @@ fn run(options: Options) {
   claim before io.write_stdout(_) { stability.check returned _ }
   claim never uses Stdout except [io.write_stdout]
 
+  // What's printed is the report of the figures that were found for the design that was read.
+  claim before io.write_stdout(printed) {
+    any report.text(equations, figures) returned text {
+      printed == text.bytes
+        and read_design returned equations
+        and results.find(equations: equations) returned figures
+    }
+  }
+
+  claim if succeeds { io.write_stdout returned _ }
+
+  // The blocks' fingerprints are that design's too.
+  claim before work_file.open(_, equations) { read_design returned equations }
+
   equations = read_design(options.design.path())
   text = solve(equations, options) catch failure {
     fail match failure {

@@ -27,7 +27,11 @@ const balance_tolerance = 1e-10
 
 pub fn find<E>(equations: Equations, factored: fn(Int) -> Block fails E) -> Results
     fails stability.Mechanism | Untrustworthy | E {
-  claim if succeeds { stability.check returned _ and check_balance returned _ }
+  // It's this structure that has passed the one check, and these figures that have passed the
+  // other.
+  claim if succeeds {
+    stability.check(equations: equations) returned _ and check_balance(equations, result) returned _
+  }
 
   stability.check(equations, factored)
   var values = equations.loads()
