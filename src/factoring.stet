@@ -102,7 +102,9 @@ pub fn advance(work: WorkFile, equations: Equations, states: [State?], most: Siz
   // The stage isn't used again or removed while it may have the only whole copy of a block.
   claim before update_block(_, _, _) { WorkFile.commit never failed }
   claim before WorkFile.trim(_) { WorkFile.commit never failed }
-  claim if succeeds { WorkFile.trim returned _ }
+
+  // A run that ends by itself leaves no stage behind, even if the structure is unstable.
+  claim if succeeds or fails cholesky.WeakPivot { WorkFile.trim returned _ }
 
   // If none are left, then none was skipped. And none are left unless there was a limit.
   claim if succeeds and result == 0 {

@@ -95,6 +95,7 @@ test "a table that can't be factored stops at the same bytes each time" {
   first = copy Fs.files["work"]
   expect run("work", design) fails cholesky.WeakPivot { equation: 72 }
   expect Fs.files["work"] == first
+  expect first.size == records.page_size + equations_of(design).shapes.sum(it => records.size(it))
 }
 
 // The blocks whose factored records have been written in their places or in the stage.

@@ -33,3 +33,11 @@ test "damage anywhere is noticed" (position: u16, flipped: u8?) {
   if flipped is some(bit) { record[at] ^= u8(1) << (bit % 8) } else { record.truncate(at) }
   expect decode(record, block.shape, fingerprint) is none
 }
+
+test "a state that this format doesn't have is neither state" {
+  block = both_states()[1]
+  var record = encode(block, fingerprint)
+  record.store_le64(state_at, 2)
+  record.store_le64(0, checksum(record))
+  expect decode(record, block.shape, fingerprint) is none
+}

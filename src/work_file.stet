@@ -281,6 +281,10 @@ pub fn WorkFile.trim(self) {
   }
 
   claim before io.File.resize(_, size) { size == @stage_offset }
+  claim if succeeds {
+    after io.File.resize returned _ { io.File.sync returned _ }
+  }
+
   claim never uses files except [files.read, write_durably, io.File.resize, sync]
 
   if @file.read_exact(header.size, padding.size) != padding {

@@ -58,6 +58,38 @@ test "what a failed sync lost isn't left to look finished" {
   expect states(open("work", equations)) == [none, none]
 }
 
+type Step = assemble | stage | restore | trim
+
+test "a failed sync cuts the file off where the unsaved bytes begin, and no earlier" {
+  equations = equations_of(cantilever(24))
+  factored = factor_in_memory(equations)
+  work = open("work", equations)
+  work.assemble(equations, [0, 1, 2])
+  work.commit(factored[0])
+
+  step = each(Step.all)
+  Disk.failing_syncs = 1
+  match step {
+    :assemble => expect work.assemble(equations, [1, 2]) fails io.Error { .. }
+    :stage => expect work.commit(factored[1]) fails io.Error { .. }
+    :restore => expect work.restore(factored[1]) fails io.Error { .. }
+    :trim => expect work.trim() fails io.Error { .. }
+  }
+
+  end = if step is :stage | :trim { work.stage_offset } else { work.slots[1].offset }
+  expect Fs.files["work"].size == end
+  expect open("work", equations).stored_state(0) == :factored
+}
+
+test "if the sync at the start of a run fails, nothing in the file is trusted" {
+  equations = equations_of(cantilever(16))
+  open("work", equations).assemble(equations, [0, 1])
+  Disk.sync_yielding.answer_next(:done)  // The folder is synced first.
+  Disk.sync_yielding.answer_next(:failed(:full))
+  expect open("work", equations) fails io.Error { .. }
+  expect Fs.files["work"].is_empty()
+}
+
 test "someone else's file is left alone" {
   contents = each("x", "joint A 0 0 0\n".repeat(9), "bridge work file, format 2\n", "\0".repeat(99))
   Fs.files["notes"] = copy contents.bytes
@@ -74,7 +106,9 @@ test "a header that was cut short is written again" {
 test "only one run has the file at a time" {
   equations = equations_of(cantilever(1))
   first = open("work", equations)
+  started = Clock.monotonic()
   expect open("work", equations) fails Refusal.in_use
+  expect 2s <= Clock.monotonic() - started < 2.1s
   first.trim()
 }
 
