@@ -38,6 +38,8 @@ test "each mistake is named, with its line" {
   expect problem_with("joint C 1 nan 3") == "5: nan isn't a number"
   expect problem_with("joint A 1 2 3") == "5: there's already a joint named A"
   expect problem_with("material ash 0 1") == "5: 0 isn't above zero"
+  expect problem_with("material ash 1 -1") == "5: -1 isn't above zero"
+  expect problem_with("load A z 1e999") == "5: 1e999 isn't a number"
   expect problem_with("section rod round -20") == "5: -20 isn't above zero"
   expect problem_with("beam b A C oak post") == "5: no joint named C is defined above this line"
   expect problem_with("beam b A A oak post") == "5: both ends of b are in the same place"
@@ -49,4 +51,10 @@ test "each mistake is named, with its line" {
     == "6: b is too large or too small to calculate"
   expect problem_with("support A") == "5: expected support JOINT DIRECTION..."
   expect problem_with("load A down 3") == "5: down isn't x, y, z, rx, ry or rz"
+}
+
+test "a beam is refused if its length or its stiffness is outside 1e-50 to 1e50" {
+  (length, modulus) = each(("1e-51", "1e-40"), ("1e51", "1e40"), ("1", "1e-52"), ("1", "1e50"))
+  expect problem_with("joint C {length} 0 0\nmaterial m {modulus} 1\nbeam b A C m post pinned")
+    == "7: b is too large or too small to calculate"
 }

@@ -1,3 +1,4 @@
+import random
 import ./samples { cantilever, equations_of, random_frame, timber }
 
 fn names(equations: Equations) -> Text {
@@ -19,6 +20,17 @@ test "equations run along the span, and leave out what's held or pinned" {
     """)
   expect names(equations) == "near.ry middle.y middle.rz far.x far.y far.z far.rz"
   expect equations.loads()[..8] == [0.0, 0.0, 0.0, 0.0, 0.0, 0.0, 1.0, 0.0]
+}
+
+// Renumbering would spoil every block. These are Swiss survey coordinates, and the span runs north.
+test "the numbering depends on neither the order of the lines nor the origin" {
+  var joints = List.filled_by(8, n => {
+    "joint J{n} {2_600_000 + n % 2} {1_200_000 + n / 4 * 9} {n / 2 % 2}\nsupport J{n} x y\n"
+  })
+
+  var rng = random.new(each(0..4))
+  rng.shuffle(edit joints)
+  expect names(equations_of(joints.join(""))) == "J0.z J1.z J2.z J3.z J4.z J5.z J6.z J7.z"
 }
 
 test "a girder's blocks reach back by one joint" {

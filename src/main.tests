@@ -5,9 +5,11 @@ import sha256
 import server/scenarios {
   CommandResult, check_concurrent, power_loss, read_file, read_file_bytes, run_command, write_file,
 }
+import ./fingerprints
 import ./frame_model { Frame }
 import ./random_frames { Change }
-import ./samples { cantilever, girder, swing_bridge, timber }
+import ./records
+import ./samples { cantilever, equations_of, factor_in_memory, girder, swing_bridge, timber }
 
 fn with_design(text: Str, scene: fn()) {
   scenarios.run(main, autostart: false, files: [("design", text)], scene)
@@ -173,6 +175,44 @@ test "a swing that rounding may hide gets no figures either" with scenarios {
   with_design(swing_bridge(each(0..6), 100, "x y z rx ry"), () => {
     result = run_command("design work")
     expect result.exit_code == 1 and result.stdout == "" and result.stderr.contains("is unstable")
+  })
+}
+
+// The tip moves a little further than its neighbor, but with one beam, it has less weight.
+test "a movement that only the stability check finds is named" with scenarios {
+  with_design(cantilever(528), () => {
+    result = run_command("design work")
+    expect result.exit_code == 1 and result.stdout == ""
+    expect result.stderr.ends_with("next to nothing holds joint J527 in y\n")
+  })
+}
+
+// The first overflows a reaction alone, and the second a movement once it's in millimeters.
+test "loads that overflow get no figures" with scenarios {
+  design = each(
+    "{cantilever(1)}load J0 z 1e308\nload J0 z 1e308",
+    "{cantilever(1).replace("10000 500", "1e-30 1e-30")}load J1 x 1e278",
+  )
+
+  with_design(design, () => {
+    expect run_command("design work") == stopped(2, [
+      "keeping 0 of 1 block, and starting at block 1",
+      "the loads are too large to calculate",
+    ])
+  })
+}
+
+test "a wrong block with the right checksum and fingerprint gets no figures" with scenarios {
+  equations = equations_of(cantilever(8))
+  var block = copy factor_in_memory(equations)[0]
+  block.columns[20][20] *= 1.0001
+  with_design(cantilever(8), () => {
+    expect run_command("design work").exit_code == 0
+    work = read_file_bytes("work") else panic("the run made it")
+    record = records.encode(block, fingerprints.of_blocks(equations)[0])
+    write_file("work", concat([work[..records.page_size], record]))
+    expect run_command("design work")
+      == stopped(3, ["keeping 1 of 1 block", results.Untrustworthy.unbalanced.message])
   })
 }
 

@@ -110,6 +110,23 @@ test "a stale block gives no figures" {
   expect find(equations_of(design), index => stale[index]) fails Untrustworthy.unbalanced
 }
 
+test "a joint may be out of balance by 1e-10 of the forces, either way, and no more" {
+  design = """
+    {timber}joint A 0 0 0
+    joint B 2 0 0
+    beam b A B glulam deck pinned
+    support A x y z
+    support B y z
+    load B x {each(100, -100)}
+    """
+  var results = solve(design)
+  sign = each(1.0, -1.0)
+  results.reactions[1][0] = sign * 0.9e-8
+  expect check_balance(equations_of(design), results) succeeds
+  results.reactions[1][0] = sign * 1.1e-8
+  expect check_balance(equations_of(design), results) fails Untrustworthy.unbalanced
+}
+
 test "extreme loads are calculated or refused" {
   expect solve(girder(0) + "support J0 x y z").movements == [[0.0; 6]]
   expect solve(

@@ -58,7 +58,7 @@ test "a pinned square needs its diagonal" {
     """
   expect verdict(square) != :stable
   expect verdict("{square}beam ac A C glulam deck pinned") == :stable
-  expect verdict("{square}beam ac A C glulam deck pinned\nload C ry 1") != :stable
+  expect verdict("{square}beam ac A C glulam deck pinned\nload C ry {each(1, -1)}") != :stable
 }
 
 test "a kink that's only a rounding error doesn't hold a joint up" {
@@ -111,6 +111,13 @@ test "the joint that's named is one that moves" {
   }
 
   panic("the chain slides")
+}
+
+test "a factor that isn't a number doesn't pass" {
+  equations = equations_of(cantilever(8))
+  var block = copy factor_in_memory(equations)[0]
+  block.columns[20][20] = F64.nan()
+  expect check(equations, _ => block) fails Mechanism { .. }
 }
 
 // A joint on a stiff bar along x, and on one along y that has this share of its stiffness.
