@@ -31,6 +31,9 @@
 - Equations are numbered along the design's longest axis, from the low end. A change there redoes
   the most blocks, and a change to the loads redoes none.
 - A later block that doesn't depend on a change is kept, unless the change moves it in the file.
+- Once every block is factored, the work file's bytes depend on the design alone. A pause or a weak
+  pivot leaves any finished blocks beyond it as they are, so then they depend on earlier runs too.
+- Damage in the header's page, after its text, is cleared without redoing a block.
 - Only an update is staged. Fresh coefficients are written straight over a stale or damaged block,
   since writing them twice does no harm.
 - If a design change moves the stage before an interrupted block was restored, that block is

@@ -98,6 +98,24 @@ test "a table that can't be factored stops at the same bytes each time" {
   expect first.size == records.page_size + equations_of(design).shapes.sum(it => records.size(it))
 }
 
+// This file isn't a fresh run's, so it's compared with a copy that nothing interrupts.
+test "an unstable design keeps a finished span beyond its weak block, even through a power cut" {
+  design = "{cantilever(33)}support J17 x y z rx ry rz\n"
+  limp = design
+    .replace("beam B9 J8 J9 glulam deck", "beam B9 J8 J9 glulam deck pinned")
+    .replace("beam B17 J16 J17 glulam deck", "")
+  _ = run("work", design)
+  _ = run("calm", design)
+  expect run("calm", limp) fails cholesky.WeakPivot { .. }
+
+  Disk.power_loss_after = each(0..12)
+  _ = run("work", limp) catch _ { [] }
+  Disk.restart(each(0..3))
+  expect run("work", limp) fails cholesky.WeakPivot { .. }
+  expect Fs.files["work"] == Fs.files["calm"]
+  expect run("work", design) == [0, 1]
+}
+
 // The blocks whose factored records have been written in their places or in the stage.
 fn records_written(equations: Equations, to_stage: Bool) -> List<Int> {
   stage = records.page_size + equations.shapes.sum(shape => records.size(shape))
