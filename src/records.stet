@@ -105,6 +105,7 @@ fn encode_column(edit bytes: [u8], column: Column) {
   claim every row, value in column { bytes.le64(8 * row) == value.bits() }
 
   for row, value in column {
+    // Storing a value leaves the earlier ones alone.
     invariant every done in 0..row { bytes.le64(8 * done) == column[done].bits() }
 
     bytes.store_le64(8 * row, value.bits())

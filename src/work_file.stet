@@ -221,7 +221,12 @@ pub fn WorkFile.assemble(self, equations: Equations, indexes: [Int]) {
   }
 
   first = indexes.first() else return
-  for index in indexes {
+  for at, index in indexes {
+    // The blocks so far have been written. The proof is slow without this.
+    invariant every done in indexes[..at] {
+      0 <= done < @slots.size and io.File.write_at(at: @slots[done].offset) returned _
+    }
+
     slot = @slots[index]
     @file.write_at(slot.offset, records.encode(equations.assemble(index), slot.fingerprint))
   }
