@@ -98,6 +98,22 @@ test "a table that can't be factored stops at the same bytes each time" {
   expect first.size == records.page_size + equations_of(design).shapes.sum(it => records.size(it))
 }
 
+test "if lost bytes can't be cut off at all, they're redone once they have left memory" {
+  design = cantilever(16)
+  equations = equations_of(design)
+  {
+    work = work_file.open("work", equations)
+    Disk.failing_syncs = 1
+    for _ in 0..3 { Disk.truncate_and_reopen.answer_next(:failed(:other)) }
+    expect work.assemble(equations, [0, 1]) fails io.Error { .. }
+  }
+
+  _ = run("work", design)
+  Disk.drop_cache()
+  expect run("work", design) == [0, 1]
+  expect_same_as_fresh(design)
+}
+
 // This file isn't a fresh run's, so it's compared with a copy that nothing interrupts.
 test "an unstable design keeps a finished span beyond its weak block, even through a power cut" {
   design = "{cantilever(33)}support J17 x y z rx ry rz\n"

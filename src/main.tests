@@ -243,9 +243,9 @@ test "the design isn't taken for a work file" with scenarios {
 
 // Tries a kill, a power cut and a failing disk at each file operation of a run. Then it resumes the
 // run, and compares it with one that nothing interrupted.
-fn check_interruptions() {
+fn check_interruptions(replay: Str = "") {
   fresh = run_command("design fresh")
-  first = simulate(() => run_command("design work"))
+  first = simulate(replay: replay, () => run_command("design work"))
   if first.exit_code == 0 { expect first.stdout == fresh.stdout }
   expect fresh.stdout.starts_with(first.stdout)
 
@@ -257,7 +257,7 @@ fn check_interruptions() {
 }
 
 test "an interrupted first run ends with the same bytes" with scenarios {
-  with_design(cantilever(20), check_interruptions)
+  with_design(cantilever(20), () => check_interruptions())
 }
 
 test "an interrupted run after a change ends with the same bytes" with scenarios {
@@ -271,7 +271,7 @@ test "an interrupted run after a change ends with the same bytes" with scenarios
 }
 
 test "an interrupted run of an unstable structure ends with the same verdict" with scenarios {
-  with_design("{cantilever(12)}joint loose 2.9 0 0", check_interruptions)
+  with_design("{cantilever(12)}joint loose 2.9 0 0", () => check_interruptions())
 }
 
 test "an interrupted run of a design with no blocks ends with the same bytes" with scenarios {
@@ -290,6 +290,12 @@ test "an interrupted repair of the header's page ends with the same bytes" with 
     write_file("work", damaged)
     check_interruptions()
   })
+}
+
+test "the same bytes survive a failed sync whose cut fails too" with scenarios {
+  faults = "error(Disk.sync_yielding, {each(2..=5)}, failed(other)), "
+    + "error(Disk.truncate_and_reopen, 1, failed(other)), late_power_loss(after_failed_sync, 1)"
+  with_design(cantilever(12), () => check_interruptions(replay: faults))
 }
 
 test "two runs at once act as if one came after the other" with scenarios {

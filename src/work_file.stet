@@ -20,6 +20,9 @@ const padding: List<u8> = List.filled(page_size - header.size, u8(0))
 // A run that has just been killed may hold its lock for a moment.
 const lock_wait = 2s
 
+// A disk that has just failed a sync may fail the cut that follows, and then recover.
+const cut_tries = 3
+
 pub table Refusal | message: Str {
   foreign         | "this isn't a work file of this program, so it's left alone"
   in_use          | "another run is using the work file"
@@ -322,8 +325,11 @@ fn sync(file: io.File, unsynced_from: Int) {
   claim never uses files except [io.File.sync, Disk.truncate_and_reopen]
 
   file.sync() catch error {
-    // If this fails too, the checksums will show the loss once the bytes have left memory.
-    _ = Disk.truncate_and_reopen(file.handle, unsynced_from)
+    // If every try fails, the checksums will show the loss once the bytes have left memory.
+    for _ in 0..cut_tries {
+      if Disk.truncate_and_reopen(file.handle, unsynced_from) is :ok(_) { break }
+    }
+
     fail error
   }
 }
