@@ -41,9 +41,9 @@
 - Substitution and the stability check aren't saved, so each run that gets that far repeats them.
 - A second run waits up to 2 s for the work file, and then gives up with exit code 3.
 - After a failed sync, the work file is cut off where the unsaved bytes begin. If that's the sync
-  at the start of a run, nobody knows where they begin, so all of it is dropped. If the cut fails
-  three times too, the loss only shows once the bytes have left memory. The next run then redoes
-  those blocks, or refuses the file if its header was lost.
+  at the start of a run, nobody knows where they begin, so all of it is dropped. If the run is killed
+  before the cut, or the cut fails three times, the loss only shows once the bytes have left memory.
+  The next run after that redoes those blocks.
 - An existing file is used as the work file only if it's one already, or is empty, or holds part of
   the header.
 - A design needs at least one beam. Several loads or supports on one joint add up.

@@ -3,7 +3,8 @@ import codec
 import random
 import sha256
 import server/scenarios {
-  CommandResult, check_concurrent, power_loss, read_file, read_file_bytes, run_command, write_file,
+  CommandResult, check_concurrent, main_host, power_loss, read_file, read_file_bytes, run_command,
+  write_file,
 }
 import ./fingerprints
 import ./frame_model { Frame }
@@ -249,6 +250,14 @@ fn check_interruptions(replay: Str = "") {
   if first.exit_code == 0 { expect first.stdout == fresh.stdout }
   expect fresh.stdout.starts_with(first.stdout)
 
+  // A kill between a failed sync and its cut leaves bytes that are only in memory. No run can tell
+  // that from a plain kill, so it's the first run after they've left memory that has to mend them.
+  if first.exit_code == 137 and main_host().edit_disk(disk => disk.has_lost_writes()) {
+    unaware = run_command("design work")
+    expect unaware.exit_code == fresh.exit_code and unaware.stdout == fresh.stdout
+    power_loss()
+  }
+
   resumed = run_command("design work")
   expect resumed.exit_code == fresh.exit_code and resumed.stdout == fresh.stdout
   expect resumed.stderr.lines()[1..] == fresh.stderr.lines()[1..]
@@ -292,9 +301,13 @@ test "an interrupted repair of the header's page ends with the same bytes" with 
   })
 }
 
-test "the same bytes survive a failed sync whose cut fails too" with scenarios {
-  faults = "error(Disk.sync_yielding, {each(2..=5)}, failed(other)), "
-    + "error(Disk.truncate_and_reopen, 1, failed(other)), late_power_loss(after_failed_sync, 1)"
+test "the same bytes survive a failed sync whose cut fails too, or is killed" with scenarios {
+  cut = each(
+    "error(Disk.truncate_and_reopen, 1, failed(other))",
+    "crash(Disk.truncate_and_reopen, 1)",
+  )
+  faults = "error(Disk.sync_yielding, {each(2..=5)}, failed(other)), {cut}, "
+    + "late_power_loss(after_failed_sync, 1)"
   with_design(cantilever(12), () => check_interruptions(replay: faults))
 }
 

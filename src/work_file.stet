@@ -87,6 +87,7 @@ pub fn open(path: Path, equations: Equations) -> WorkFile {
 
   // It writes nothing but the header, and what it hands on is on the disk.
   claim before io.File.write_at(_, offset, bytes) { offset == 0 and bytes == header.bytes }
+  claim before io.File.resize(_, _) { is_unwritten returned true }
   claim if succeeds { io.File.sync returned _ }
 
   var slots = List<Slot>(), offset = page_size
@@ -99,11 +100,14 @@ pub fn open(path: Path, equations: Equations) -> WorkFile {
   file = io.open_to_write(path)
   if file.stat().kind is not :file { fail Refusal.foreign }
   file.lock(wait: lock_wait) catch io.Error { reason: :busy, .. } { fail Refusal.in_use }
-  if has_header(file) {
+  if is_unwritten(file) {
+    // Even a whole header is written afresh, since a failed sync may have lost it. Only a cut frees
+    // such a page, and a file that lost its header would be refused from then on.
+    file.resize(0)
+    write_durably(file, 0, header)
+  } else if has_header(file) {
     // A killed run's last write may only be in memory, and this run is about to rely on it.
     sync(file, unsynced_from: 0)
-  } else if is_unwritten(file) {
-    write_durably(file, 0, header)
   } else {
     fail Refusal.foreign
   }
@@ -120,7 +124,7 @@ fn has_header(file: io.File) -> Bool {
   file.read_exact(0, header.size) is some(start) and start == header.bytes
 }
 
-// Whether the file is empty, or holds what a power cut left of its header.
+// Whether the file holds no more than its header, or what a power cut left of that.
 fn is_unwritten(file: io.File) -> Bool {
   claim never uses files except [files.read]
   claim every contents: List<u8> {
