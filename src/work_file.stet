@@ -91,7 +91,12 @@ pub fn open(path: Path, equations: Equations) -> WorkFile {
   claim if succeeds { io.File.sync returned _ }
 
   var slots = List<Slot>(), offset = page_size
-  for index, fingerprint in fingerprints.of_blocks(equations) {
+  wanted = fingerprints.of_blocks(equations)
+  for index, fingerprint in wanted {
+    // The slots so far are these equations'. The proof is slow without this.
+    invariant slots.map(slot => slot.shape) == equations.shapes[..index]
+      and slots.map(slot => slot.fingerprint) == wanted[..index]
+
     shape = equations.shapes[index]
     slots.push(Slot { shape, fingerprint, offset })
     offset += records.size(shape)
