@@ -234,6 +234,14 @@ test "a bad design is refused before a work file is made" with scenarios {
   })
 }
 
+// Some editors show these loads on lines of their own, and others as part of the comment.
+test "loads that follow a comment and a bare CR aren't left out of a report" with scenarios {
+  with_design("{cantilever(1)}# The crowd\rload J1 z -18\rload J1 y 2\r", () => {
+    expect run_command("design work")
+      == stopped(2, ["line 9: there's a line break here that isn't LF or CR LF"])
+  })
+}
+
 test "the design isn't taken for a work file" with scenarios {
   with_design(cantilever(1), () => {
     expect run_command("design design")
