@@ -31,6 +31,41 @@ test "a file from a Windows editor is read" {
   expect parse("\u{feff}joint A 0 0 0\r\n\r\njoint B 1 0 0\r\n").joints.size == 2
 }
 
+// These are all the line endings that Unicode knows, and what a double conversion leaves of CR LF.
+const usual_endings = ["\n", "\r\n", "\r\r\n"]
+const rare_endings = ["\r", "\u{b}", "\u{c}", "\u{85}", "\u{2028}", "\u{2029}"]
+
+type Ending = Int where 0 <= it < 9
+type Line = load | commented_load | comment | blank
+
+test "however its lines end, a design is read whole or refused" (lines: List<(Line, Ending)>) {
+  endings = usual_endings[..] + rare_endings[..]
+  var text = copy opening, total = 0.0
+  for (line, ending) in lines {
+    text.add(match line {
+      :load => "load A z 1"
+      :commented_load => "load A z 1  # snow"
+      :comment => "# The crowd"
+      :blank => ""
+    })
+
+    text.add(endings[ending])
+    if line is :load | :commented_load { total += 1.0 }
+  }
+
+  design = parse(text) catch _ {
+    expect lines.any(((_, ending)) => ending >= usual_endings.size)
+    return
+  }
+
+  expect design.joints[0].load[2] == total
+}
+
+test "no kind of line ending lets a comment hide the next line" {
+  expect problem_with("# The crowd{each(rare_endings)}load A z 1")
+    == "5: there's a line break here that isn't LF or CR LF"
+}
+
 test "each mistake is named, with its line" {
   expect problem_with("bolt A") == "5: expected material, section, joint, beam, support or load"
   expect problem_with("joint C 1 2") == "5: expected joint NAME X Y Z"
