@@ -46,6 +46,8 @@
   The next run after that redoes those blocks.
 - An existing file is used as the work file only if it's one already, or is empty, or holds part of
   the header.
+- A design is UTF-8, and its lines end in LF or CR LF. Any other line break between two pieces of
+  text, such as a bare CR, is refused, even in a comment.
 - A design needs at least one beam. Several loads or supports on one joint add up.
 - A beam whose length or stiffness is outside 1e-50 to 1e50 (in m and kN) is refused, as are loads
   that overflow floating point.

@@ -1,4 +1,5 @@
 // Reads a design from the text that README.md describes.
+import unicode
 import ./beams
 import ./design { Beam, Design, Direction, Joint, Material, Section }
 import ./sections
@@ -46,16 +47,24 @@ type Reader {
 pub fn parse(text: Str) -> Design {
   var reader = Reader {}
   for index, line in text.trim_prefix("\u{feff}").lines() {
-    words = line.cut('#').0.words().list()
-    if words.is_empty() { continue }
-    reader.read_line(words) catch e { fail BadLine { number: index + 1, problem: e.text } }
+    reader.read_line(line) catch e { fail BadLine { number: index + 1, problem: e.text } }
   }
 
   reader.design
 }
 
-fn Reader.read_line(edit self, words: [Str]) {
-  require words.size > 0
+// Editors disagree on whether these end a line, so it's unclear where a comment would end.
+fn is_rare_line_break(char: Char) -> Bool {
+  char is '\r' | '\u{b}' | '\u{c}' | '\u{85}' | '\u{2028}' | '\u{2029}'
+}
+
+fn Reader.read_line(edit self, line: Str) {
+  if unicode.trim(line).chars.any(char => is_rare_line_break(char)) {
+    fail Problem { text: "there's a line break here that isn't LF or CR LF" }
+  }
+
+  words = line.cut('#').0.words().list()
+  if words.is_empty() { return }
 
   keyword = Keyword.from_name(words[0])
     else fail Problem { text: "expected material, section, joint, beam, support or load" }
