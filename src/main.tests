@@ -135,6 +135,17 @@ test "the example's chords carry about the moment at midspan" with scenarios {
   })
 }
 
+test "listing the example's beams in another order redoes no block" with scenarios {
+  lines = footbridge.utf8_lossy().lines().map(line => Text(line))
+  reordered = lines.filter(line => not line.starts_with("beam "))
+    + lines.filter(line => line.starts_with("beam ")).sorted()
+  with_design(footbridge.utf8_lossy(), () => {
+    expect run_command("design work").exit_code == 0
+    write_file("design", reordered.join("\n"))
+    expect run_command("design work").stderr == "bridge: keeping 3 of 3 blocks\n"
+  })
+}
+
 // If these bytes change, raise the format's number in work_file.stet along with this hash.
 test "the example's work file is the one that earlier builds wrote" with scenarios {
   with_design(footbridge.utf8_lossy(), () => {
