@@ -1,4 +1,7 @@
+import random
 import ./cholesky
+import ./frame_model { Member }
+import ./random_frames
 import ./samples { cantilever, equations_of, factor_in_memory, random_frame, timber }
 
 // The blocks of the new design that the old one's can't stand in for.
@@ -23,6 +26,32 @@ test "a changed beam spoils its own block and those that build on it" {
 test "loads, comments and names spoil nothing" {
   text = cantilever(16)
   expect changed_blocks(text, "# new\n{text.replace("J", "K")}load K3 y 7").is_empty()
+}
+
+test "however the same structure is written down, nothing is spoiled" (seed: Int) {
+  var rng = random.new(seed)
+  var frame = random_frames.draw(edit rng, 20)
+
+  // Several beams may join the same joints, and differ in just one thing.
+  original = copy frame.members[rng.below(frame.members.size)]
+  frame.members.extend([
+    Member { ..original, profile: :round(123.0) },
+    Member { ..original, elastic: original.elastic + 1.0 },
+    Member { ..original, shear: original.shear + 1.0 },
+    Member { ..original, is_pinned: not original.is_pinned },
+  ])
+
+  // The joints and beams get new names and places in the file, and either end may be the start.
+  var rewritten = copy frame, places = List.filled_by(frame.nodes.size, n => n)
+  rng.shuffle(edit places)
+  rng.shuffle(edit rewritten.members)
+  for n, node in frame.nodes { rewritten.nodes[places[n]] = node }
+  for edit member in rewritten.members {
+    (one, other) = (places[member.start], places[member.end])
+    (member.start, member.end) = if rng.chance(0.5) { (one, other) } else { (other, one) }
+  }
+
+  expect changed_blocks(frame.design(), rewritten.design()).is_empty()
 }
 
 test "a span beyond a clamp doesn't depend on the one before it" {
