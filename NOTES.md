@@ -30,6 +30,8 @@
   is Roark's approximation.
 - Equations are numbered along the design's longest axis, from the low end. A change there redoes
   the most blocks, and a change to the loads redoes none.
+- Renaming things, reordering lines or turning a beam end for end redoes no block. Only joints that
+  are in the very same place are numbered in the order of their lines.
 - A later block that doesn't depend on a change is kept, unless the change moves it in the file.
 - Once every block is factored, the work file's bytes depend on the design alone. A pause or a weak
   pivot leaves any finished blocks beyond it as they are, so then they depend on earlier runs too.

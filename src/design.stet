@@ -20,6 +20,8 @@ pub data Joint {
 // Both moduli are in kN/m².
 pub data Material { elastic_modulus: F64, shear_modulus: F64 }
 
+Material is Ordered
+
 // The beam's own y axis runs across its width, and its z axis along its depth.
 pub data Section {
   area: F64,
@@ -28,6 +30,8 @@ pub data Section {
   inertia_z: F64,
   torsion_constant: F64,
 }
+
+Section is Ordered
 
 pub data Beam {
   name: Text,

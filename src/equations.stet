@@ -28,9 +28,10 @@ pub fn Equations.new(take design: Design) -> Equations {
   var numbers: List<[Int?; 6]> = List.filled(design.joints.size, [none; 6])
   for equation, unknown in unknowns { numbers[unknown.joint][Int(unknown.direction)] = equation }
 
-  joint_stiffness = find_joint_stiffness(design)
+  beam_order = order_of_sums(design)
+  joint_stiffness = find_joint_stiffness(design, beam_order)
   var equations = Equations { design, unknowns, numbers, joint_stiffness }
-  equations.cut_into_blocks()
+  equations.cut_into_blocks(beam_order)
   equations
 }
 
@@ -68,11 +69,24 @@ fn order_along_span(design: Design) -> List<Size> {
   })
 }
 
+// The order in which the beams' stiffnesses are added up. It decides how the sums are rounded, so
+// it mustn't depend on the design file's order, or moving a line would spoil blocks.
+fn order_of_sums(design: Design) -> List<Size> {
+  keys = design.beams.map(beam => {
+    (start, end) = (design.joints[beam.start].position, design.joints[beam.end].position)
+    ends = if start < end { (start, end) } else { (end, start) }
+    (ends, beam.material, beam.section, beam.is_pinned)
+  })
+
+  List.filled_by(keys.size, index => Size(index)).sorted_by(index => keys[index])
+}
+
 // Each joint's stiffness, added up over its three shifts and over its three turns. Unlike a single
 // coefficient, such a total doesn't depend on which way the axes point.
-fn find_joint_stiffness(design: Design) -> JointValues {
+fn find_joint_stiffness(design: Design, beam_order: [Size]) -> JointValues {
   var totals = List.filled(design.joints.size, [0.0; 6])
-  for beam in design.beams {
+  for index in beam_order {
+    beam = design.beams[index]
     for spring in beams.springs(design, beam) {
       for at, weight in spring.weights {
         first = at % 6 / 3 * 3
@@ -86,12 +100,12 @@ fn find_joint_stiffness(design: Design) -> JointValues {
   totals
 }
 
-fn Equations.cut_into_blocks(edit self) {
+fn Equations.cut_into_blocks(edit self, beam_order: [Size]) {
   count = @unknowns.size.ceil_div(height)
   var first_columns = List.filled_by(count, index => index * height)
   @beams_by_block = List.filled(count, List<Size>())
-  for index, beam in @design.beams {
-    rows = @numbers_at_ends(beam).filter_map(number => number)
+  for index in beam_order {
+    rows = @numbers_at_ends(@design.beams[index]).filter_map(number => number)
     lowest = rows.min() else continue
     for row in rows {
       block = row / height

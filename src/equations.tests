@@ -41,10 +41,11 @@ test "a design with nothing to find has no blocks" {
   expect equations_of(each("", "joint A 0 0 0\nsupport A x y z")).shapes.is_empty()
 }
 
-// The coefficient that joins two unknowns, found by asking every beam.
-fn plain_coefficient(design: Design, row: Unknown, column: Unknown) -> F64 {
+// The coefficient that joins two unknowns, found by asking every beam in this order.
+fn plain_coefficient(design: Design, order: [Size], row: Unknown, column: Unknown) -> F64 {
   var total = 0.0
-  for beam in design.beams {
+  for index in order {
+    beam = design.beams[index]
     ends = [beam.start, beam.end]
     i = ends.find(row.joint) else continue
     j = ends.find(column.joint) else continue
@@ -59,6 +60,8 @@ fn plain_coefficient(design: Design, row: Unknown, column: Unknown) -> F64 {
 
 test "the blocks hold every coefficient of the lower triangle" {
   equations = equations_of(random_frame(each(0..6), 22))
+  order = order_of_sums(equations.design)
+  expect order.sorted() == List.filled_by(equations.design.beams.size, index => Size(index))
   for index, shape in equations.shapes {
     block = equations.assemble(index)
     for row in shape.first_row()..min(shape.first_row() + height, equations.unknowns.size) {
@@ -66,6 +69,7 @@ test "the blocks hold every coefficient of the lower triangle" {
         found = if column < shape.first_column { 0.0 } else { block.column(column)[row % height] }
         expect found == plain_coefficient(
           equations.design,
+          order,
           equations.unknowns[row],
           equations.unknowns[column],
         )

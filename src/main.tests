@@ -146,12 +146,13 @@ test "listing the example's beams in another order redoes no block" with scenari
   })
 }
 
-// If these bytes change, raise the format's number in work_file.stet along with this hash.
+// If these bytes change, raise the format's number in work_file.stet along with this hash. That's
+// not needed if only the table has changed, since the fingerprints tell tables apart.
 test "the example's work file is the one that earlier builds wrote" with scenarios {
   with_design(footbridge.utf8_lossy(), () => {
     expect run_command("design work").exit_code == 0
     expect read_file_bytes("work").map(bytes => codec.hex(sha256.sha256(bytes)))
-      == "a7071418958e40a5c92692f69a4f4c63ba6a906511e7812da9818cc6260a1c58"
+      == "c6214c2425df602370ed12be17df7b37923c3244ab9c784504be3c504a1b2420"
   })
 }
 
