@@ -1,5 +1,5 @@
 import random
-import ./samples { cantilever, equations_of, random_frame, timber }
+import ./samples { cantilever, equations_of, random_frame, timber, walkway }
 
 fn names(equations: Equations) -> Text {
   equations.unknowns
@@ -35,6 +35,18 @@ test "the numbering depends on neither the order of the lines nor the origin" {
 
 test "a girder's blocks reach back by one joint" {
   expect equations_of(cantilever(20)).shapes.map(shape => shape.first_column) == [0, 42, 90]
+}
+
+// The work file grows with this, and the time to factor it with its square.
+fn mean_width(design: Str) -> Int {
+  shapes = equations_of(design).shapes
+  shapes.sum(shape => shape.width()) / shapes.size
+}
+
+test "a ramp at a right angle to the span doesn't make the blocks wide" {
+  span = List.filled(200, [0.7, 0.0, 0.0])
+  ramp = List.filled(180, [0.0, 0.7, -0.04])
+  expect mean_width(walkway(span + ramp)) < 2 * mean_width(walkway(span + span))
 }
 
 test "a design with nothing to find has no blocks" {

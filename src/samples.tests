@@ -77,3 +77,35 @@ pub fn swing_bridge(seed: Int, beams: Int, held: Str) -> Text {
 
   text
 }
+
+// A box girder, three joints wide and two deep, that takes each of these steps in turn.
+pub fn walkway(steps: [[F64; 3]]) -> Text {
+  var text = copy timber, place = [0.0; 3]
+  for n, step in steps {
+    for axis in 0..3 { place[axis] += step[axis] }
+
+    // The cross-section is square to the step. The width of one that goes straight up runs along y.
+    run = step[0].hypot(step[1])
+    (east, north) = if run == 0.0 { (1.0, 0.0) } else { (step[0] / run, step[1] / run) }
+    slope = step[2].atan2(run)
+    across = [-north, east, 0.0]
+    up = [-slope.sin() * east, -slope.sin() * north, slope.cos()]
+    for at in 0..6 {
+      position = [0, 1, 2].map(k => place[k] + F64(at / 2) * across[k] + F64(at % 2) * up[k])
+      text.add("joint J{n}.{at} {position[0]} {position[1]} {position[2]}\n")
+      if at % 2 == 1 {
+        text.add("beam post{n}.{at} J{n}.{at - 1} J{n}.{at} glulam deck\n")
+      }
+
+      if at >= 2 {
+        text.add("beam cross{n}.{at} J{n}.{at - 2} J{n}.{at} glulam deck\n")
+      }
+
+      if n > 0 {
+        text.add("beam chord{n}.{at} J{n - 1}.{at} J{n}.{at} glulam deck\n")
+      }
+    }
+  }
+
+  text
+}
