@@ -1,3 +1,4 @@
+import math { tau }
 import random
 import ./samples { cantilever, equations_of, random_frame, timber, walkway }
 
@@ -47,6 +48,26 @@ test "a ramp at a right angle to the span doesn't make the blocks wide" {
   span = List.filled(200, [0.7, 0.0, 0.0])
   ramp = List.filled(180, [0.0, 0.7, -0.04])
   expect mean_width(walkway(span + ramp)) < 2 * mean_width(walkway(span + span))
+}
+
+// Up to three straight legs of 100 to 400 steps. They're level, ramps or towers, and most follow an
+// axis or a diagonal. Some designs also have a survey point that's far from the bridge.
+fn winding_walkway(edit rng: random.Rng) -> Text {
+  var steps = List<[F64; 3]>()
+  for _ in 0..rng.between(1, 3) {
+    heading = if rng.chance(0.8) { F64(rng.below(8)) * tau / 8.0 } else { rng.float() * tau }
+    (run, rise) = [(0.7, 0.0), (0.7, 0.0), (0.7, -0.04), (0.0, 0.7)][rng.below(4)]
+    steps.grow_by(rng.between(100, 400), [run * heading.cos(), run * heading.sin(), rise])
+  }
+
+  far = if rng.chance(0.3) { "joint far -2600000 -1200000 0\nsupport far x y z\n" } else { "" }
+  "{walkway(steps)}{far}"
+}
+
+// A straight one's blocks have 84 columns. Legs that lie side by side share the same blocks.
+test "whichever way a walkway winds, its blocks stay narrow" (seed: Int) {
+  var rng = random.new(seed)
+  expect mean_width(winding_walkway(edit rng)) < 4 * 84
 }
 
 test "a design with nothing to find has no blocks" {
