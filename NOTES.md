@@ -30,6 +30,9 @@
   is Roark's approximation.
 - Equations are numbered along the design's longest axis, from the low end. A change there redoes
   the most blocks, and a change to the loads redoes none.
+- If many joints lie square to that axis, as on a ramp or a tower, the equations are numbered along
+  another axis or at a slant. Only the joints' positions decide this, so changing a beam never
+  alters it. Moving or adding joints can, and then every block is redone.
 - Renaming things, reordering lines or turning a beam end for end redoes no block. Only joints that
   are in the very same place are numbered in the order of their lines.
 - A later block that doesn't depend on a change is kept, unless the change moves it in the file.

@@ -2,6 +2,7 @@
 import ./beams
 import ./blocks { Block, Column, Shape, height }
 import ./design { Beam, Design, Direction }
+import ./joint_order
 
 // Rounding leaves about 1e-16 of a joint's stiffness where there's really none. A structure that
 // resists some movement with less than this share counts as unstable, since its figures would have
@@ -43,7 +44,7 @@ fn find_unknowns(design: Design) -> List<Unknown> {
     if not beam.is_pinned { (is_rigid[beam.start], is_rigid[beam.end]) = (true, true) }
   }
 
-  for index in order_along_span(design) {
+  for index in joint_order.along_sweep(design.joints.map(joint => joint.position)) {
     joint = design.joints[index]
     for at, direction in Direction.all {
       is_needed = not direction.is_rotation or is_rigid[index] or joint.load[at] != 0.0
@@ -52,21 +53,6 @@ fn find_unknowns(design: Design) -> List<Unknown> {
   }
 
   unknowns
-}
-
-// Neighbors get nearby equations, which keeps the blocks narrow. The order mustn't depend on the
-// beams, or changing one would renumber the table and spoil every block.
-fn order_along_span(design: Design) -> List<Size> {
-  extents = [0, 1, 2].map(axis => {
-    places = design.joints.map(joint => joint.position[axis])
-    (places.max() else 0.0) - (places.min() else 0.0)
-  })
-
-  span = extents.find_max_by(extent => extent) else panic("there are three axes")
-  List.filled_by(design.joints.size, index => Size(index)).sorted_by(index => {
-    position = design.joints[index].position
-    (position[span], position[(span + 1) % 3], position[(span + 2) % 3])
-  })
 }
 
 // The order in which the beams' stiffnesses are added up. It decides how the sums are rounded, so

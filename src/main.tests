@@ -10,7 +10,9 @@ import ./fingerprints
 import ./frame_model { Frame }
 import ./random_frames { Change }
 import ./records
-import ./samples { cantilever, equations_of, factor_in_memory, girder, swing_bridge, timber }
+import ./samples {
+  cantilever, equations_of, factor_in_memory, girder, swing_bridge, timber, walkway,
+}
 
 fn with_design(text: Str, scene: fn()) {
   scenarios.run(main, autostart: false, files: [("design", text)], scene)
@@ -165,6 +167,23 @@ test "installments and a change end like a fresh run" with scenarios {
     resumed = run_command("design work --max-blocks 2")
     expect resumed.stderr == "bridge: keeping 2 of 4 blocks, and starting at block 3\n"
     expect resumed.exit_code == 0 and resumed.stdout == run_command("design fresh").stdout
+    expect read_file_bytes("work") == read_file_bytes("fresh")
+  })
+}
+
+// It's clamped at one joint, so statics gives the reactions: the load is 13.3 m east of there, and
+// 12.6 m north.
+test "a bent bridge is solved, and keeps its earlier blocks when a beam changes" with scenarios {
+  steps = List.filled(20, [0.7, 0.0, 0.0]) + List.filled(18, [0.0, 0.7, 0.0])
+  design = "{walkway(steps)}support J0.0 x y z rx ry rz\nload J37.0 z -1\n"
+  with_design(design, () => {
+    first = run_command("design work")
+    expect first.stdout.ends_with("J0.0   0.000  0.000  1.000  12.600  -13.300  0.000\n")
+
+    write_file("design", design.replace("J36.0 glulam deck", "J36.0 glulam heavy"))
+    resumed = run_command("design work")
+    expect resumed.stderr == "bridge: keeping 27 of 29 blocks, and starting at block 28\n"
+    expect resumed.stdout == run_command("design fresh").stdout
     expect read_file_bytes("work") == read_file_bytes("fresh")
   })
 }
