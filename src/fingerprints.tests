@@ -112,6 +112,18 @@ test "a change reaches a later block past one that it leaves alone" {
   expect changed_blocks(text, text.replace("J2 glulam deck", "J2 glulam heavy")) == [0, 2]
 }
 
+// Every ninth joint is clamped, so each block is a span of its own, and only the stay joins two.
+test "a change reaches a block from any of the blocks that it reaches back over" {
+  var text = cantilever(9 * 12 - 1)
+  for span in 1..12 { text.add("support J{9 * span} x y z rx ry rz\n") }
+  text.add("beam stay J3 J105 glulam deck pinned")
+
+  span = each(0..11)
+  joint = "J{9 * span + 2}"
+  expect changed_blocks(text, text.replace("{joint} glulam deck", "{joint} glulam heavy"))
+    == [span, 11]
+}
+
 // Only its fingerprint says which block is in the stage.
 test "blocks with the same coefficients have different fingerprints" {
   equations = equations_of("{cantilever(18)}support J9 x y z rx ry rz\nsupport J18 x y z rx ry rz")
