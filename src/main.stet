@@ -53,6 +53,9 @@ claim never uses files except [
   Disk.truncate_and_reopen,
 ]
 
+// Nothing but the report, or the help, goes to standard output.
+claim never uses Stdout except [run, cli.read, cli.report]
+
 // Finds a bridge's movements and beam forces. It keeps its progress in the file WORK, so after an
 // interruption or a change to DESIGN, run the same command again.
 data Options {
