@@ -6,6 +6,19 @@
   straining a beam. The analysis is linear, so a slender beam that would buckle isn't reported.
 - **Which loads?** Only forces and moments at joints. The designer has to share a beam's own weight
   and the deck's load among the joints.
+- **Should a near-mechanism get figures?** It does. Two pinned bars in a sloping line, whose middle
+  joint is rounded to the millimeter, have a slight kink. Under 1 kN, the report has that joint sag
+  by 10 m, with no warning. The alternative is to refuse movements above some share of the span.
+- **Are very stiff links wanted?** A sound 20 m girder with 0.3 m offsets of E = 1e10 N/mm² is called
+  unstable, by the 1e-12 rule below. With 1e9 it's solved. The alternative is a true rigid link.
+- **Should a beam's section be turnable?** Its width is always level. So a post that leans 0.01 mm
+  toward y has its section turned by 90° from an upright one's, and a 200 × 600 post then sways 7.6
+  times as far along x. The alternative is an angle on the beam's line.
+- **Must every valid block be kept, or only those before the earliest change?** Later ones are lost
+  if they move in the file. A stay in the first of two spans with a clamp between them redid all 50
+  blocks, of which 46 were valid. The alternative is to move blocks, through the stage.
+- **May a failed sync cost all the work?** At the start of a run it does (see below). The alternative
+  is to record in the file how much of it has been synced, and only cut off the rest.
 
 ## Rules that must always hold
 
