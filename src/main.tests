@@ -219,6 +219,137 @@ test "a movement that only the stability check finds is named" with scenarios {
   })
 }
 
+fn moved_too_far(what: Str) -> Text {
+  "the structure is unstable because its loads move it too far: {what}"
+}
+
+test "two rods whose only kink is a rounded millimeter get no figures" with scenarios {
+  design = """
+    material steel 210000 81000
+    section rod round 24
+    joint A 0 0 0
+    joint B 2 0 0.667
+    joint C 6 0 2
+    beam AB A B steel rod pinned
+    beam BC B C steel rod pinned
+    support A x y z
+    support C x y z
+    support B y
+    load B z -1
+    """
+  with_design(design, () => {
+    expect run_command("design work") == stopped(1, [
+      "keeping 0 of 1 block, and starting at block 1",
+      moved_too_far("beam AB tilts most"),
+    ])
+  })
+}
+
+test "a girder that rolls on supports in a skew line gets no figures" with scenarios {
+  design = """
+    material GL24h 11500 650
+    section girder rectangle 200 600
+    joint A 0 0 0
+    joint B 8 2.667 0
+    joint C 18 6 0
+    beam AB A B GL24h girder
+    beam BC B C GL24h girder
+    support A x y z
+    support B z
+    support C y z
+    load B rx 0.1
+    """
+  with_design(design, () => {
+    expect run_command("design work") == stopped(1, [
+      "keeping 0 of 1 block, and starting at block 1",
+      moved_too_far("joint C turns most"),
+    ])
+  })
+}
+
+// The spring stretches by a fifth of its length, which doesn't count.
+test "a strut may tilt by just under 0.1, and lighter loads redo no block" with scenarios {
+  design = """
+    material GL24h 11500 650
+    material soft 500 200
+    section square rectangle 100 100
+    section thin rectangle 10 10
+    joint foot 0 0 0
+    joint head 0 0 1
+    joint wall 0.5 0 1
+    beam spring head wall soft thin pinned
+    beam strut foot head GL24h square pinned
+    support foot x y z
+    support wall x y z
+    support head y
+    load head x -10.1
+    """
+  expected = """
+    Movements (mm, mrad)
+    joint        x      y      z  rx  ry  rz
+    foot     0.000  0.000  0.000   -   -   -
+    head   -99.000  0.000  0.000   -   -   -
+    wall     0.000  0.000  0.000   -   -   -
+
+    Beam forces (kN, kNm)
+    beam        N     Vy     Vz      T    My1    My2    Mz1    Mz2
+    spring  9.900  0.000  0.000  0.000  0.000  0.000  0.000  0.000
+    strut   0.000  0.000  0.000  0.000  0.000  0.000  0.000  0.000
+
+    Reactions (kN, kNm)
+    joint      x      y      z  rx  ry  rz
+    foot   0.000  0.000  0.000   -   -   -
+    head       -  0.000      -   -   -   -
+    wall   9.900  0.000  0.000   -   -   -
+
+    """
+  with_design(design, () => {
+    expect run_command("design work") == stopped(1, [
+      "keeping 0 of 1 block, and starting at block 1",
+      moved_too_far("beam strut tilts most"),
+    ])
+
+    write_file("design", design.replace("-10.1", "-9.9"))
+    expect run_command("design work")
+      == CommandResult { stdout: expected, stderr: "bridge: keeping 1 of 1 block\n" }
+  })
+}
+
+test "a joint may turn by just under 100 mrad" with scenarios {
+  design = """
+    material GL24h 11500 650
+    section pole round 200
+    joint root 0 0 0
+    joint tip 4 0 0
+    beam arm root tip GL24h pole
+    support root x y z rx ry rz
+    load tip rx 2.5
+    """
+  expected = """
+    Movements (mm, mrad)
+    joint      x      y      z      rx     ry     rz
+    root   0.000  0.000  0.000   0.000  0.000  0.000
+    tip    0.000  0.000  0.000  97.942  0.000  0.000
+
+    Beam forces (kN, kNm)
+    beam      N     Vy     Vz      T    My1    My2    Mz1    Mz2
+    arm   0.000  0.000  0.000  2.500  0.000  0.000  0.000  0.000
+
+    Reactions (kN, kNm)
+    joint      x      y      z      rx     ry     rz
+    root   0.000  0.000  0.000  -2.500  0.000  0.000
+
+    """
+  with_design(design, () => {
+    result = run_command("design work")
+    expect result.exit_code == 0 and result.stdout == expected
+
+    write_file("design", design.replace("2.5", "2.56"))
+    expect run_command("design work")
+      == stopped(1, ["keeping 1 of 1 block", moved_too_far("joint tip turns most")])
+  })
+}
+
 // The first overflows a reaction alone, and the second a movement once it's in millimeters.
 test "loads that overflow get no figures" with scenarios {
   design = each(
