@@ -55,15 +55,43 @@ pub fn Frame.design(self) -> Text {
   text
 }
 
+// The same frame, whose loads move it `factor` times less.
+pub fn Frame.stiffened(self, factor: F64) -> Frame {
+  Frame {
+    nodes: @nodes,
+    members: @members.map(it => Member {
+      ..it,
+      elastic: it.elastic * factor,
+      shear: it.shear * factor,
+    }),
+  }
+}
+
+// Each member's tilt, and each node's largest turn about an axis, as multiples of their limits.
+pub data Excess { tilts: List<F64>, turns: List<F64> }
+
+pub fn Frame.excess(self) -> Excess {
+  movements = @movements(@stiffness())
+  tilts = @members.map(member => {
+    shift = [0, 1, 2].map(k => movements[6 * member.end + k] - movements[6 * member.start + k])
+    axes = @axes(member)
+    math.dot(shift, axes[1]).hypot(math.dot(shift, axes[2])) / @length(member) / 0.1
+  })
+
+  turns = List.filled_by(@nodes.size, n => {
+    largest(movements[6 * n + 3..6 * n + 6].map(turn => turn.abs())) * 1000.0 / 100.0
+  })
+
+  Excess { tilts, turns }
+}
+
+pub fn largest(values: [F64]) -> F64 { values.max() else panic("there are some") }
+
 // The rows of the report's three tables, one after another. The frame has to be stable.
 pub fn Frame.report(self) -> List<Row> {
-  stiffness = @stiffness()
-  loads = List.filled_by(stiffness.size, at => @nodes[at / 6].load[at % 6] * force_units[at % 6])
-  free = List.filled_by(stiffness.size, at => at).filter(at => @is_free(at / 6, at % 6))
-  found = solved(free.map(i => free.map(j => stiffness[i][j])), free.map(i => [loads[i]]))
-  var movements = List.filled(stiffness.size, 0.0), rows = List<Row>()
-  for n, at in free { movements[at] = found[n][0] }
-
+  (stiffness, loads) = (@stiffness(), @loads())
+  movements = @movements(stiffness)
+  var rows = List<Row>()
   for n, node in @nodes {
     rows.push(Row {
       name: "J{n}",
@@ -90,6 +118,20 @@ pub fn Frame.report(self) -> List<Row> {
   }
 
   rows
+}
+
+fn Frame.loads(self) -> List<F64> {
+  List.filled_by(6 * @nodes.size, at => @nodes[at / 6].load[at % 6] * force_units[at % 6])
+}
+
+// Six for each node, in millimeters and radians.
+fn Frame.movements(self, stiffness: Matrix) -> List<F64> {
+  loads = @loads()
+  free = List.filled_by(stiffness.size, at => at).filter(at => @is_free(at / 6, at % 6))
+  found = solved(free.map(i => free.map(j => stiffness[i][j])), free.map(i => [loads[i]]))
+  var movements = List.filled(stiffness.size, 0.0)
+  for n, at in free { movements[at] = found[n][0] }
+  movements
 }
 
 fn Frame.is_free(self, node: Int, direction: Int) -> Bool {

@@ -7,7 +7,7 @@ import server/scenarios {
   write_file,
 }
 import ./fingerprints
-import ./frame_model { Frame }
+import ./frame_model { Frame, largest }
 import ./random_frames { Change }
 import ./records
 import ./samples {
@@ -348,6 +348,48 @@ test "a joint may turn by just under 100 mrad" with scenarios {
     expect run_command("design work")
       == stopped(1, ["keeping 1 of 1 block", moved_too_far("joint tip turns most")])
   })
+}
+
+type Gauge = tilt | turn
+
+table Nearness | share: F64 {
+  just_within  | 0.99999
+  just_beyond  | 1.00001
+  far_beyond   | 1e4
+}
+
+// Each frame is made just so stiff that its largest tilt, or turn, is this share of the limit.
+test "any frame is reported just when no beam tilts and no joint turns too far" (
+  seed: Int,
+  nodes: NodeCount,
+  gauge: Gauge,
+  nearness: Nearness,
+) with scenarios {
+  var rng = random.new(seed)
+  drawn = random_frames.draw(edit rng, nodes)
+  unscaled = drawn.excess()
+  has_turns = largest(unscaled.turns) > 0.0  // A small frame may have every angle held.
+  measured = if gauge is :turn and has_turns { unscaled.turns } else { unscaled.tilts }
+  frame = drawn.stiffened(largest(measured) / nearness.share)
+  excess = frame.excess()
+  with_design(frame.design(), () => {
+    result = run_command("design work")
+    if largest(excess.tilts) > 1.0 {
+      expect_worst_named(excess.tilts, n => "beam B{n} tilts most", result)
+    } else if largest(excess.turns) > 1.0 {
+      expect_worst_named(excess.turns, n => "joint J{n} turns most", result)
+    } else {
+      expect_report_of(frame, result)
+    }
+  })
+}
+
+// Those that only rounding tells apart are tied.
+fn expect_worst_named(excesses: [F64], naming: fn(Int) -> Text, result: CommandResult) {
+  expect result.exit_code == 1 and result.stdout == ""
+  verdicts = List.filled_by(excesses.size, n => "bridge: {moved_too_far(naming(n))}")
+  named = verdicts.find_where(verdict => result.stderr.lines()[1..] == [verdict[..]])
+  expect named is some(n) and excesses[n] > largest(excesses) * (1.0 - 1e-6)
 }
 
 // The first overflows a reaction alone, and the second a movement once it's in millimeters.
