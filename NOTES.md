@@ -2,9 +2,7 @@
 
 ## Open questions about the spec
 
-- **Should a near-mechanism get figures?** It does. Two pinned bars in a sloping line, whose middle
-  joint is rounded to the millimeter, have a slight kink. Under 1 kN, the report has that joint sag
-  by 10 m, with no warning. The alternative is to refuse movements above some share of the span.
+None.
 
 ## Rules that must always hold
 
@@ -17,6 +15,8 @@
 5. An unstable structure is reported without movement figures.
 6. The movements and forces that are reported are those of the design as it's written now.
 7. A file that isn't a work file is never overwritten.
+8. No report is printed in which a beam tilts by more than 0.1, or a joint turns by more than
+   100 mrad about x, y or z.
 
 ## Other rules
 
@@ -25,6 +25,10 @@
 - A structure also counts as unstable if it resists some movement with less than 1e-12 of its
   joints' own stiffness, since rounding would spoil its figures. A 100 mm wide cantilever of 132 m
   does, if it's made of 0.25 m beams. A mechanism is reported even if no load sets it moving.
+- A mechanism, loads that overflow and forces that don't balance are each reported as such, and not
+  as a structure that moves too far.
+- The joint that turns most is the one with the largest turn about a single axis. The limits on tilt
+  and turn apply to the figures before they're rounded for the report.
 - A joint whose beams are all pinned has no angle, and the report shows `-`. A moment on it, or a
   joint with no beams and no support, makes the structure unstable.
 - A beam counts as vertical if it leans by less than a millionth of its length, in x and in y.

@@ -55,6 +55,16 @@ pub fn forces(design: Design, beam: Beam, movement: EndValues) -> Forces {
   }
 }
 
+// How far one end moves relative to the other, square to the beam, as a share of its length.
+pub fn tilt(design: Design, beam: Beam, movement: EndValues) -> F64 {
+  (length, along) = length_and_direction(design, beam)
+  shift: Vector = [movement[6] - movement[0], movement[7] - movement[1], movement[8] - movement[2]]
+  square = cross(along, shift)
+
+  // A near-mechanism's movements can be too large for `norm` to square.
+  square[0].hypot(square[1]).hypot(square[2]) / length
+}
+
 pub fn Spring.force(self, movement: EndValues) -> F64 {
   var stretch = 0.0
   for index, weight in @weights { stretch += weight * movement[index] }
@@ -67,11 +77,15 @@ fn Bending.forces(self, length: F64, movement: EndValues) -> PlaneForces {
   PlaneForces { shear: 2.0 * rise / length, start_moment: middle - rise, end_moment: middle + rise }
 }
 
-fn rigid_springs(design: Design, beam: Beam) -> Springs {
+fn length_and_direction(design: Design, beam: Beam) -> (F64, Vector) {
   (start, end) = (design.joints[beam.start].position, design.joints[beam.end].position)
   span: Vector = [end[0] - start[0], end[1] - start[1], end[2] - start[2]]
   length = norm(span)
-  along = scaled(span, 1.0 / length)
+  (length, scaled(span, 1.0 / length))
+}
+
+fn rigid_springs(design: Design, beam: Beam) -> Springs {
+  (length, along) = length_and_direction(design, beam)
 
   // A beam's width is level. A vertical beam's width runs along y, so its depth runs along x.
   is_vertical = along[0].abs() < 1e-6 and along[1].abs() < 1e-6

@@ -4,6 +4,7 @@ import io
 import system { Disk }
 import ./blocks { State }
 import ./cholesky
+import ./design { Design }
 import ./design_file
 import ./equations { Equations }
 import ./factoring
@@ -102,6 +103,7 @@ fn run(options: Options) {
     fail match failure {
       cholesky.WeakPivot(weak) => unstable(equations, weak.equation)
       stability.Mechanism(mechanism) => unstable(equations, mechanism.equation)
+      results.TooFar(worst) => too_far(equations.design, worst)
       results.Untrustworthy(why) => Stop {
         exit: if why is :overflow { :bad_design } else { :failed },
         message: why.message,
@@ -161,6 +163,18 @@ fn unstable(equations: Equations, equation: Int) -> Stop {
   Stop {
     exit: :unstable,
     message: "the structure is unstable: next to nothing holds joint {joint} in {unknown.direction.name}",
+  }
+}
+
+fn too_far(design: Design, worst: results.TooFar) -> Stop {
+  culprit = match worst {
+    :tilt(beam) => "beam {design.beams[beam].name} tilts most"
+    :turn(joint) => "joint {design.joints[joint].name} turns most"
+  }
+
+  Stop {
+    exit: :unstable,
+    message: "the structure is unstable because its loads move it too far: {culprit}",
   }
 }
 

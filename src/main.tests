@@ -84,19 +84,48 @@ fn expect_report_of(frame: Frame, result: CommandResult) {
   }
 }
 
+// The drawn frames move too far. This is the least power of four that stiffens one enough, and such
+// a factor changes no digit of the arithmetic.
+fn stiffening_for(frame: Frame) -> F64 {
+  excess = frame.excess()
+  var factor = 1.0
+  while largest(excess.tilts + excess.turns) > 0.99 * factor { factor *= 4.0 }
+  factor
+}
+
+// A stiffened frame's report has fewer digits of its movements, so those are compared unrounded
+// too.
+fn expect_stiffened_report_of(frame: Frame, factor: F64, result: CommandResult) {
+  expect_report_of(frame.stiffened(factor), result)
+
+  equations = equations_of(frame.stiffened(factor).design())
+  done = factor_in_memory(equations)
+  rows = frame.report()
+  for joint, movement in results.find(equations, index => done[index]).movements {
+    for at, figure in rows[joint].figures {
+      if figure is some(value) { expect (movement[at] * 1000.0 * factor).is_near(value, 6e-4) }
+    }
+  }
+}
+
+fn check_against_model(frame: Frame) {
+  factor = stiffening_for(frame)
+  with_design(frame.stiffened(factor).design(), () => {
+    expect_stiffened_report_of(frame, factor, run_command("design work"))
+  })
+}
+
 type NodeCount = Int where 2 <= it <= 30
 
 test "the report of any frame is an independent model's" (seed: Int, nodes: NodeCount)
     with scenarios {
   var rng = random.new(seed)
-  frame = random_frames.draw(edit rng, nodes)
-  with_design(frame.design(), () => expect_report_of(frame, run_command("design work")))
+  check_against_model(random_frames.draw(edit rng, nodes))
 }
 
 test "the model agrees on a brace that leans by just under a millionth" with scenarios {
   var rng = random.new(3371)
-  frame = random_frames.draw(edit rng, 11)
-  with_design(frame.design(), () => expect_report_of(frame, run_command("design work")))
+  check_against_model(random_frames.draw(edit rng, 11))
 }
 
 // Each change follows a run that was allowed this many blocks.
@@ -109,16 +138,23 @@ test "after any changes and pauses, the report is the model's and the file is a 
 ) with scenarios {
   var rng = random.new(seed)
   var frame = random_frames.draw(edit rng, 30)
-  with_design(frame.design(), () => {
-    for (most, change) in changes {
+  var versions: List<Frame> = [frame]
+  for (_, change) in changes {
+    random_frames.change(edit rng, edit frame, change)
+    versions.push(frame)
+  }
+
+  // They share one factor, since a new one would spoil every block.
+  factor = largest(versions.map(version => stiffening_for(version)))
+  with_design(versions[0].stiffened(factor).design(), () => {
+    for at, (most, _) in changes {
       limit = most.map(blocks => " --max-blocks {blocks}") else ""
       expect run_command("design work{limit}").exit_code is 0 | 4
-      random_frames.change(edit rng, edit frame, change)
-      write_file("design", frame.design())
+      write_file("design", versions[at + 1].stiffened(factor).design())
     }
 
     resumed = run_command("design work")
-    expect_report_of(frame, resumed)
+    expect_stiffened_report_of(frame, factor, resumed)
     expect resumed.stdout == run_command("design fresh").stdout
     expect read_file_bytes("work") == read_file_bytes("fresh")
   })

@@ -16,22 +16,39 @@ pub type Results {
   pub readonly reactions: JointValues,
 }
 
+// Whether no beam tilts by more than 0.1, and no joint turns by more than 100 mrad about an axis.
+pub spec fn Results.is_within_limits(self, design: Design) -> Bool {
+  (every beam in design.beams { beams.tilt(design, beam, at_ends(@movements, beam)) <= 0.1 })
+    and every joint in @movements {
+      every at in 3..6 { -0.1 <= joint[at] <= 0.1 }
+    }
+}
+
 pub table Untrustworthy | message: Str {
   overflow              | "the loads are too large to calculate"
   unbalanced            | "the forces found don't balance the loads, so remove the work file and run it again"
 }
+
+// The loads move the structure too far for it to count as stable. This is the beam that tilts most,
+// or if none tilts too far, the joint that turns most.
+pub type TooFar = tilt(beam: Size) | turn(joint: Size)
+
+const most_tilt = 0.1
+const most_turn = 0.1  // radians, about any one axis
 
 // Rounding leaves a joint out of balance by some 1e-15 of the largest force that any joint's
 // movement would take alone.
 const balance_tolerance = 1e-10
 
 pub fn find<E>(equations: Equations, factored: fn(Int) -> Block fails E) -> Results
-    fails stability.Mechanism | Untrustworthy | E {
+    fails stability.Mechanism | Untrustworthy | TooFar | E {
   // It's this structure that has passed the one check, and these figures that have passed the
   // other.
   claim if succeeds {
     stability.check(equations: equations) returned _ and check_balance(equations, result) returned _
   }
+
+  claim if succeeds { result.is_within_limits(equations.design) }
 
   stability.check(equations, factored)
   var values = equations.loads()
@@ -46,6 +63,7 @@ pub fn find<E>(equations: Equations, factored: fn(Int) -> Block fails E) -> Resu
   }
 
   check_balance(equations, results)
+  check_limits(design, results)
   results
 }
 
@@ -89,4 +107,21 @@ fn check_balance(equations: Equations, results: Results) {
   }
 
   if largest_imbalance > balance_tolerance * largest_movement { fail Untrustworthy.unbalanced }
+}
+
+// A structure that only a slight kink holds up passes the stability check, but moves absurdly far.
+fn check_limits(design: Design, results: Results) {
+  claim succeeds == results.is_within_limits(design)
+
+  tilts = design.beams.map(beam => beams.tilt(design, beam, at_ends(results.movements, beam)))
+  if worst_beyond(tilts, most_tilt) is some(beam) { fail TooFar.tilt(beam) }
+
+  turns = results.movements.map(joint => max(joint[3].abs(), max(joint[4].abs(), joint[5].abs())))
+  if worst_beyond(turns, most_turn) is some(joint) { fail TooFar.turn(joint) }
+}
+
+// The position of the largest value, unless they're all within the limit.
+fn worst_beyond(values: [F64], limit: F64) -> Size? {
+  if values.all(value => value <= limit) { return none }
+  values.find_max_by(value => value)
 }

@@ -12,13 +12,20 @@ fn solve(design: Str) -> Results {
   find(equations, index => done[index])
 }
 
+// For a design that `glulam` would let move too far. Its movements are this many times smaller.
+const stiffening = 1e6
+
+fn solve_stiffened(design: Str) -> Results {
+  solve(design.replace("glulam 10000 500", "glulam {10000.0 * stiffening} {500.0 * stiffening}"))
+}
+
 fn expect_close(found: F64, expected: F64) {
   expect found.is_near(expected, 1e-8 * expected.abs() + 1e-10)
 }
 
 test "a cantilever of 5 m bends as the textbook says" {
-  results = solve("{cantilever(20)}load J20 x 7\nload J20 y 2\nload J20 rx 0.5")
-  tip = results.movements[20]
+  results = solve_stiffened("{cantilever(20)}load J20 x 7\nload J20 y 2\nload J20 rx 0.5")
+  tip = results.movements[20].map(part => part * stiffening)
   expect_close(tip[0], 7.0 * 5.0 / axial)
   expect_close(tip[1], 2.0 * (125.0 / (3.0 * sideways) + 5.0 / shear))
   expect_close(tip[2], -(125.0 / (3.0 * upright) + 5.0 / shear))
@@ -40,7 +47,7 @@ test "a cantilever of 5 m bends as the textbook says" {
 
 test "a sloping beam keeps its depth upright, whichever end is its start" {
   // The beam is 13 m long. The loads push 5 kN level across it, and 13 kN square to its top.
-  results = solve("""
+  results = solve_stiffened("""
     {timber}joint A 0 0 0
     joint B 7.2 9.6 5
     beam b {each("A B", "B A")} glulam deck
@@ -51,8 +58,8 @@ test "a sloping beam keeps its depth upright, whichever end is its start" {
     """)
   across = 5.0 * (2197.0 / (3.0 * sideways) + 13.0 / shear)
   down = 13.0 * (2197.0 / (3.0 * upright) + 13.0 / shear)
-  expect_close(results.movements[1][0], -0.8 * across + 3.0 / 13.0 * down)
-  expect_close(results.movements[1][2], -12.0 / 13.0 * down)
+  expect_close(results.movements[1][0] * stiffening, -0.8 * across + 3.0 / 13.0 * down)
+  expect_close(results.movements[1][2] * stiffening, -12.0 / 13.0 * down)
   expect_close(
     results.forces[0].upright.start_moment + results.forces[0].upright.end_moment,
     -169.0,
@@ -88,7 +95,7 @@ test "a pinned triangle carries its load as statics says" {
 
 test "in any frame, the supports balance the loads' force and moment" (seed: u8) {
   design = random_frame(seed, 20)
-  results = solve(design)
+  results = solve_stiffened(design)
   var total = [0.0; 6]
   for index, joint in equations_of(design).design.joints {
     for at in 0..6 {
@@ -133,4 +140,48 @@ test "extreme loads are calculated or refused" {
     "{girder(3)}support J0 x y z rx ry rz\nload J3 z {each("0", "1e-320")}"
   ).movements[3][2] < 1e-300
   expect solve("{cantilever(20)}load J20 y 1.7e308") fails Untrustworthy.overflow
+}
+
+// Two pinned posts, of 2 m and 1 m. Soft bars hold their heads, and give 1 m under 1 kN.
+fn two_posts(loads: Str) -> Text {
+  var text = "{timber}material soft {1e-3 / 0.03} 500\n"
+  for n, height in [2, 1] {
+    text.add("""
+      joint foot{n} {5 * n} 0 0
+      joint head{n} {5 * n} 0 {height}
+      joint wall{n} {5 * n + 1} 0 {height}
+      beam post{n} foot{n} head{n} glulam deck pinned
+      beam bar{n} head{n} wall{n} soft deck pinned
+      support foot{n} x y z
+      support wall{n} x y z
+      support head{n} y
+
+      """)
+  }
+
+  text + loads
+}
+
+test "the beam that tilts most is named, however far they move" {
+  scale = each("", "e200")
+  expect solve(two_posts("load head0 x 3{scale}\nload head1 x -2{scale}")) fails TooFar.tilt(2)
+  expect solve(two_posts("load head0 x 5{scale}\nload head1 x -2{scale}")) fails TooFar.tilt(0)
+}
+
+test "stretching is no tilt, however far it goes" {
+  expect solve("{girder(2)}support J0 x y z rx ry rz\nload J2 x {each("1e6", "-1e200")}") succeeds
+}
+
+// The beam is 0.25 m long. Its tip turns by 90 mrad about each of two axes, so by 127 in all.
+test "a turn counts about each axis by itself" {
+  design = "{girder(1)}support J0 x y z rx ry rz\nload J1 ry {0.09 * upright / 0.25}\n"
+  expect solve("{design}load J1 rz {-0.09 * sideways / 0.25}") succeeds
+  expect solve("{design}load J1 rz {-0.101 * sideways / 0.25}") fails TooFar.turn(1)
+}
+
+test "a stale block isn't taken for a structure that moves too far" {
+  design = "{cantilever(20)}load J20 z -1000\n"
+  stale = factor_in_memory(equations_of(design.replace("J19 glulam deck", "J19 glulam heavy")))
+  expect solve(design) fails TooFar.tilt(_)
+  expect find(equations_of(design), index => stale[index]) fails Untrustworthy.unbalanced
 }
