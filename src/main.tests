@@ -128,6 +128,75 @@ test "the model agrees on a brace that leans by just under a millionth" with sce
   check_against_model(random_frames.draw(edit rng, 11))
 }
 
+fn post_to(head: Str) -> Text {
+  """
+    material GL24h 11500 650
+    section post rectangle 200 600
+    joint foot 0 0 0
+    joint head {head}
+    beam post foot head GL24h post
+    support foot x y z rx ry rz
+    load head x 10
+    """
+}
+
+test "a post that leans 15 mm in 3 m sways like an upright one" with scenarios {
+  expected = """
+    Movements (mm, mrad)
+    joint      x      y      z     rx     ry      rz
+    foot   0.000  0.000  0.000  0.000  0.000   0.000
+    head   2.636  0.000  0.000  0.000  1.087  -0.005
+
+    Beam forces (kN, kNm)
+    beam      N     Vy       Vz      T     My1    My2    Mz1    Mz2
+    post  0.000  0.000  -10.000  0.000  30.000  0.000  0.000  0.000
+
+    Reactions (kN, kNm)
+    joint        x      y      z     rx       ry     rz
+    foot   -10.000  0.000  0.000  0.000  -30.000  0.150
+
+    """
+  with_design(post_to("0 0.015 3"), () => expect run_command("design work").stdout == expected)
+}
+
+test "a post may lean by nearly a hundredth in x and in y at once" with scenarios {
+  expected = """
+    Movements (mm, mrad)
+    joint      x      y       z     rx     ry      rz
+    foot   0.000  0.000   0.000  0.000  0.000   0.000
+    head   2.636  0.000  -0.022  0.000  1.087  -0.009
+
+    Beam forces (kN, kNm)
+    beam      N     Vy       Vz      T     My1    My2    Mz1    Mz2
+    post  0.083  0.000  -10.000  0.000  30.001  0.000  0.000  0.000
+
+    Reactions (kN, kNm)
+    joint        x      y      z     rx       ry     rz
+    foot   -10.000  0.000  0.000  0.000  -30.000  0.250
+
+    """
+  with_design(post_to("0.025 0.025 3"), () => expect run_command("design work").stdout == expected)
+}
+
+test "a post that leans 45 mm in 3 m keeps its width level" with scenarios {
+  expected = """
+    Movements (mm, mrad)
+    joint       x      y      z     rx     ry      rz
+    foot    0.000  0.000  0.000  0.000  0.000   0.000
+    head   20.033  0.000  0.000  0.000  9.784  -0.147
+
+    Beam forces (kN, kNm)
+    beam      N      Vy     Vz      T    My1    My2      Mz1    Mz2
+    post  0.000  10.000  0.000  0.000  0.000  0.000  -30.003  0.000
+
+    Reactions (kN, kNm)
+    joint        x      y      z     rx       ry     rz
+    foot   -10.000  0.000  0.000  0.000  -30.000  0.450
+
+    """
+  with_design(post_to("0 0.045 3"), () => expect run_command("design work").stdout == expected)
+}
+
 // Each change follows a run that was allowed this many blocks.
 type Changes = List<(Installment?, Change)> where it.size <= 4
 type Installment = Int where 0 <= it <= 3
