@@ -45,6 +45,20 @@ test "a post that leans by more than a millionth keeps its width level" {
   expect coefficient(vertical, 0, 0).is_near(coefficient(level, 2, 2), 1e-5)
 }
 
+type Millimeters = Int where -30 <= it <= 30
+
+test "no lean within a hundredth changes how a post bends by a thousandth" (
+  x: Millimeters,
+  y: Millimeters,
+  hangs: Bool,
+) {
+  post = one_beam("{x}e-3 {y}e-3 {if hangs { -3 } else { 3 }}")
+  upright = one_beam("0 0 3")
+  for turn in [3, 4] {
+    expect (coefficient(post, turn, turn) / coefficient(upright, turn, turn)).is_near(1.0, 1e-3)
+  }
+}
+
 test "a pinned beam only resists stretching" {
   design = one_beam("2 0 0", "pinned")
   for index in 0..12 {

@@ -184,10 +184,14 @@ fn Frame.length(self, member: Member) -> F64 { @span(member).sum(part => part * 
 // The member's own x, y and z.
 fn Frame.axes(self, member: Member) -> Matrix {
   span = @span(member)
-  if max(span[0].abs(), span[1].abs()) < @length(member) / 1e6 {
-    up = if span[2] > 0.0 { 1.0 } else { -1.0 }
-    (x, y) = (span[0] / @length(member), span[1] / @length(member))
-    return [[x, y, up], [0.0, -up, y], [1.0, 0.0, -up * x]]
+  if max(span[0].abs(), span[1].abs()) < @length(member) / 100.0 {
+    // Its z is the design's x, swung away from the member until the two are square.
+    (swing, tip) = ((span[0] / @length(member)).asin(), span[1].atan2(span[2]))
+    return [
+      [swing.sin(), swing.cos() * tip.sin(), swing.cos() * tip.cos()],
+      [0.0, -tip.cos(), tip.sin()],
+      [swing.cos(), -swing.sin() * tip.sin(), -swing.sin() * tip.cos()],
+    ]
   }
 
   heading = span[1].atan2(span[0])

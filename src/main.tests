@@ -7,7 +7,7 @@ import server/scenarios {
   write_file,
 }
 import ./fingerprints
-import ./frame_model { Frame, largest }
+import ./frame_model { Frame, Member, Node, largest }
 import ./random_frames { Change }
 import ./records
 import ./samples {
@@ -126,6 +126,30 @@ test "the report of any frame is an independent model's" (seed: Int, nodes: Node
 test "the model agrees on a brace that leans by just under a millionth" with scenarios {
   var rng = random.new(3371)
   check_against_model(random_frames.draw(edit rng, 11))
+}
+
+// The leans are shares of the length, on both sides of the limit. The post may stand or hang, and
+// either end may be its start.
+test "the report of a leaning post is the model's, whichever way it leans" with scenarios {
+  (x, y) = (each(0.0, 0.00999, -0.00999, -0.01001), each(0.0, -0.005, 0.00999, 0.01001))
+  z = each(1.0, -1.0) * (1.0 - x * x - y * y).sqrt()
+  start = each(0, 1)
+  check_against_model(Frame {
+    nodes: [
+      Node { place: [0.0; 3], is_held: [true; 6] },
+      Node { place: [3.0 * x, 3.0 * y, 3.0 * z], load: [10.0, -7.0, -90.0, 3.0, 5.0, -2.0] },
+    ],
+    members: [
+      Member {
+        start,
+        end: 1 - start,
+        elastic: 11500.0,
+        shear: 650.0,
+        profile: :rectangle(200.0, 600.0),
+        is_pinned: false,
+      },
+    ],
+  })
 }
 
 fn post_to(head: Str) -> Text {
