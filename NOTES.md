@@ -31,7 +31,6 @@ None.
   and turn apply to the figures before they're rounded for the report.
 - A joint whose beams are all pinned has no angle, and the report shows `-`. A moment on it, or a
   joint with no beams and no support, makes the structure unstable.
-- A beam counts as vertical if it leans by less than a millionth of its length, in x and in y.
 - The shear area is 5/6 of a rectangle, and 0.9 of a round section. A rectangle's torsion constant
   is Roark's approximation.
 - Equations are numbered along the design's longest axis, from the low end. A change there redoes

@@ -30,6 +30,9 @@ pub data Forces {
   upright: PlaneForces = PlaneForces {},
 }
 
+// A beam counts as vertical if it leans by less than this share of its length, in x and in y.
+const vertical_lean = 0.01
+
 // The springs through which the beam acts on its joints.
 pub fn springs(design: Design, beam: Beam) -> List<Spring> {
   Springs { stretch, twist, sideways, upright, .. } = rigid_springs(design, beam)
@@ -87,8 +90,8 @@ fn length_and_direction(design: Design, beam: Beam) -> (F64, Vector) {
 fn rigid_springs(design: Design, beam: Beam) -> Springs {
   (length, along) = length_and_direction(design, beam)
 
-  // A beam's width is level. A vertical beam's width runs along y, so its depth runs along x.
-  is_vertical = along[0].abs() < 1e-6 and along[1].abs() < 1e-6
+  // A beam's width is level, but a vertical beam's depth runs as near to x as it can.
+  is_vertical = along[0].abs() < vertical_lean and along[1].abs() < vertical_lean
   level = cross(if is_vertical { [1.0, 0.0, 0.0] } else { [0.0, 0.0, 1.0] }, along)
   across = scaled(level, 1.0 / norm(level))
 

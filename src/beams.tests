@@ -37,12 +37,21 @@ test "a post's depth runs along x" {
   expect coefficient(post, 1, 1).is_near(coefficient(level, 1, 1), 1e-9)
 }
 
-test "a post that leans by more than a millionth keeps its width level" {
-  (post, level) = (one_beam(each("0 2.1e-6 2", "0 -2.1e-6 -2")), one_beam("2 0 0"))
+test "a post that leans by more than a hundredth keeps its width level" {
+  post = one_beam(each("0 0.021 2", "0 -0.021 -2"))
+  level = one_beam("{F64(2.0).hypot(0.021)} 0 0")
   expect coefficient(post, 0, 0).is_near(coefficient(level, 1, 1), 1e-6)
+}
 
-  vertical = one_beam(each("0 1.9e-6 2", "1.9e-6 -1.9e-6 -2"))
-  expect coefficient(vertical, 0, 0).is_near(coefficient(level, 2, 2), 1e-5)
+test "a post that leans by less than a hundredth has its depth as near to x as it can be" {
+  (x, y, z) = each((0.0, 0.019, 2.0), (0.019, -0.019, -2.0), (0.0, 1.9e-6, 2.0), (0.0, 2.1e-6, 2.0))
+  length = x.hypot(y).hypot(z)
+  (post, level) = (one_beam("{x} {y} {z}"), one_beam("{length} 0 0"))
+
+  // A movement along x stretches the post by its lean, and bends it across its depth by the rest.
+  share = (x / length).powi(2)
+  expected = share * coefficient(level, 0, 0) + (1.0 - share) * coefficient(level, 2, 2)
+  expect coefficient(post, 0, 0).is_near(expected, 1e-6)
 }
 
 type Millimeters = Int where -30 <= it <= 30
