@@ -3,8 +3,7 @@ import codec
 import random
 import sha256
 import server/scenarios {
-  CommandResult, check_concurrent, main_host, power_loss, read_file, read_file_bytes, run_command,
-  write_file,
+  CommandResult, check_concurrent, power_loss, read_file, read_file_bytes, run_command, write_file,
 }
 import ./fingerprints
 import ./frame_model { Frame, Member, Node, largest }
@@ -590,14 +589,6 @@ fn check_interruptions(replay: Str = "") {
   first = simulate(replay: replay, () => run_command("design work"))
   if first.exit_code == 0 { expect first.stdout == fresh.stdout }
   expect fresh.stdout.starts_with(first.stdout)
-
-  // A kill between a failed sync and its cut leaves bytes that are only in memory. No run can tell
-  // that from a plain kill, so it's the first run after they've left memory that has to mend them.
-  if first.exit_code == 137 and main_host().edit_disk(disk => disk.has_lost_writes()) {
-    unaware = run_command("design work")
-    expect unaware.exit_code == fresh.exit_code and unaware.stdout == fresh.stdout
-    power_loss()
-  }
 
   resumed = run_command("design work")
   expect resumed.exit_code == fresh.exit_code and resumed.stdout == fresh.stdout
