@@ -114,6 +114,84 @@ test "if lost bytes can't be cut off at all, they're redone once they have left 
   expect_same_as_fresh(design)
 }
 
+// What the file may hold when a run of `two_spans` begins.
+type Past = nothing | paused | finished | damaged_padding | shorter | other_first_span | stayed
+
+// The clamp makes the last block independent of the two before it.
+fn two_spans() -> Text { "{cantilever(20)}support J17 x y z rx ry rz\n" }
+
+fn Past.arrange(self) {
+  design = two_spans()
+  _ = match self {
+    :nothing => return
+    :paused => run("work", design, most: 1)
+    :finished | :damaged_padding => run("work", design)
+    :shorter => run("work", cantilever(12))
+    :other_first_span => run("work", design.replace("J2 glulam deck", "J2 glulam heavy"))
+    :stayed => run("work", "{design}beam stay J2 J20 glulam deck pinned")
+  }
+
+  if self is :damaged_padding {
+    file = io.open_to_write("work")
+    file.write_at(100, "damage")
+    file.sync()
+  }
+}
+
+// A run that stops at one of its changes to the disk, and cuts nothing off if that's a sync, as if
+// it were killed just then.
+fn run_to_failure(design: Str, changes: Int) {
+  Disk.failing_changes = [changes]
+  for _ in 0..3 { Disk.truncate_and_reopen.answer_next(:failed(:other)) }
+  _ = run("work", design) catch _ { [] }
+  Disk.failing_changes = []
+}
+
+// The blocks whose results read back from their places.
+fn finished_blocks(design: Str) -> List<Int> {
+  equations = equations_of(design)
+  prints = fingerprints.of_blocks(equations)
+  contents = Fs.files.get("work") else return []
+  var finished = List<Int>(), offset = records.page_size
+  for index, shape in equations.shapes {
+    record = contents.slice(offset, offset + records.size(shape)) else break
+    if records.state_of(record, shape, prints[index]) == :factored { finished.push(index) }
+    offset += records.size(shape)
+  }
+
+  finished
+}
+
+// The run that follows the failures may pause, and leave coefficients as well as results.
+fn check_failures(past: Past, failures: [Changes], most: Size?) {
+  design = two_spans()
+  past.arrange()
+  for changes in failures { run_to_failure(design, changes) }
+
+  finished = finished_blocks(design)
+  expect run("work", design, most).all(index => not finished.has(index))
+  left = copy Fs.files["work"]
+  Disk.restart(0)
+  expect Fs.files["work"] == left
+
+  if most is not none { _ = run("work", design) }
+  expect_same_as_fresh(design)
+}
+
+test "whichever write a failed sync loses, one more run puts it on the disk and keeps the rest" {
+  check_failures(each(Past.all), [each(0..=30)], most: each(none, 0))
+}
+
+type Failures = List<Changes> where it.size <= 4
+
+test "lost writes are mended even if the runs that mend them fail too" (
+  past: Past,
+  failures: Failures,
+  pauses: Bool,
+) {
+  check_failures(past, failures, most: if pauses { 0 } else { none })
+}
+
 // This file isn't a fresh run's, so it's compared with a copy that nothing interrupts.
 test "an unstable design keeps a finished span beyond its weak block, even through a power cut" {
   design = "{cantilever(33)}support J17 x y z rx ry rz\n"

@@ -638,7 +638,7 @@ test "the same bytes survive a failed sync whose cut fails too, or is killed" wi
     "error(Disk.truncate_and_reopen, 1, failed(other))",
     "crash(Disk.truncate_and_reopen, 1)",
   )
-  faults = "error(Disk.sync_yielding, {each(2..=5)}, failed(other)), {cut}, "
+  faults = "error(Disk.sync_yielding, {each(2..=8)}, failed(other)), {cut}, "
     + "late_power_loss(after_failed_sync, 1)"
   with_design(cantilever(12), () => check_interruptions(replay: faults))
 }
