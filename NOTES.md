@@ -49,9 +49,12 @@ None.
   calculated again from fresh coefficients.
 - Substitution and the stability check aren't saved, so each run that gets that far repeats them.
 - A second run waits up to 2 s for the work file, and then gives up with exit code 3.
-- After a failed sync, the work file is cut off where the unsaved bytes begin. If the run is killed
-  before the cut, or the cut fails three times, the loss only shows once the bytes have left memory.
-  The next run after that redoes those blocks.
+- After a failed sync, the work file is cut off where the unsaved bytes begin. A run may be killed
+  before that cut, and the next can't tell that from an ordinary kill. So it always copies a staged
+  block to its place again, and if the last run stopped before it had staged a result of its own, it
+  may write every unfinished block's coefficients again. No finished block is recalculated for this.
+- If a design change moves the stage right after such a kill, the block that it held may stay off the
+  disk. The first run after it has left memory redoes it.
 - A failed sync at the start of a run may cost all the work, since nobody knows where the unsaved
   bytes begin.
 - An existing file is used as the work file only if it's one already, or is empty, or holds part of

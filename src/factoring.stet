@@ -12,6 +12,13 @@ pub spec fn was_found_finished(index: Int) -> Bool {
     or any WorkFile.staged_block(_) returned some(staged) { staged.shape.index == index }
 }
 
+// Whether the file was found to have nothing valid for this block, or only coefficients that a
+// failed sync may have lost.
+pub spec fn was_found_missing(index: Int) -> Bool {
+  not was_found_finished(index)
+    and (WorkFile.stored_state(index: index) returned none or WorkFile.is_in_doubt returned true)
+}
+
 // Finishes any interrupted commit, and returns each block's state. That's none for a block whose
 // coefficients have to be assembled.
 pub fn recover(work: WorkFile, equations: Equations) -> List<State?> {
@@ -23,21 +30,27 @@ pub fn recover(work: WorkFile, equations: Equations) -> List<State?> {
   }
 
   claim if succeeds {
+    every index, state in result { (state == :factored) == was_found_finished(index) }
+  }
+
+  // But coefficients that are in doubt count as missing.
+  claim if succeeds {
     every index, state in result {
-      if was_found_finished(index) {
-        state == :factored
-      } else {
-        WorkFile.stored_state(index: index) returned state
-      }
+      (state is none) == was_found_missing(index)
+        and (state != :assembled or WorkFile.stored_state(index: index) returned state)
     }
   }
 
-  // All that it may write is the staged block, and only over one that isn't finished.
-  claim never uses files except [WorkFile.stored_state, WorkFile.staged_block, WorkFile.restore]
+  // All that it may write is the staged block, once.
+  claim never uses files except [
+    WorkFile.stored_state,
+    WorkFile.staged_block,
+    WorkFile.is_in_doubt,
+    WorkFile.restore,
+  ]
+
   claim before WorkFile.restore(_, block) {
-    WorkFile.staged_block returned some(block)
-      and WorkFile.stored_state(index: block.shape.index) returned none | some(:assembled)
-      and not WorkFile.restore called
+    WorkFile.staged_block returned some(block) and not WorkFile.restore called
   }
 
   // A staged block is back in its place before the stage can be used again.
@@ -60,7 +73,12 @@ pub fn recover(work: WorkFile, equations: Equations) -> List<State?> {
     states.push(work.stored_state(index))
   }
 
-  if work.staged_block() is some(staged) and states[staged.shape.index] != :factored {
+  if work.is_in_doubt() {
+    states = states.map(state => if state == :factored { state } else { none })
+  }
+
+  // Even if the block's place has its result, a failed sync may have lost that.
+  if work.staged_block() is some(staged) {
     work.restore(staged)
     states[staged.shape.index] = :factored
   }
@@ -97,7 +115,11 @@ pub fn advance(work: WorkFile, equations: Equations, states: [State?], most: Siz
     every index in indexes { 0 <= index < states.size and states[index] is none }
   }
 
-  claim never uses files except [update_block, WorkFile.assemble, WorkFile.trim]
+  claim before WorkFile.cut_off(_, first) {
+    not update_block called and every index, state in states { index < first or state is none }
+  }
+
+  claim never uses files except [update_block, WorkFile.assemble, WorkFile.cut_off, WorkFile.trim]
 
   // The stage isn't used again or removed while it may have the only whole copy of a block.
   claim before update_block(_, _, _) { WorkFile.commit never failed }
@@ -113,10 +135,18 @@ pub fn advance(work: WorkFile, equations: Equations, states: [State?], most: Siz
     }
   }
 
-  claim if succeeds and most is none { result == 0 }
+  claim if succeeds { result >= 0 and (most is not none or result == 0) }
 
   pending = unfinished(states)
-  work.assemble(equations, pending.filter(index => states[index] is none))
+  missing = pending.filter(index => states[index] is none)
+
+  // Space that the file had just gained when a sync failed stays lost until it's cut off. That can
+  // only lie after the last block that's kept. The cut also takes the file's mark away, so the
+  // earlier blocks have to be safe by then.
+  tail = states.find_last_where(state => state is not none).map(index => index + 1) else 0
+  work.assemble(equations, missing.filter(index => index < tail))
+  work.cut_off(tail)
+  work.assemble(equations, missing.filter(index => index >= tail))
 
   installment = pending.first_items(most else pending.size)
   for at, index in installment {

@@ -98,7 +98,7 @@ test "a table that can't be factored stops at the same bytes each time" {
   expect first.size == records.page_size + equations_of(design).shapes.sum(it => records.size(it))
 }
 
-test "if lost bytes can't be cut off at all, they're redone once they have left memory" {
+test "if lost bytes can't be cut off at all, the next run writes them again" {
   design = cantilever(16)
   equations = equations_of(design)
   {
@@ -110,15 +110,15 @@ test "if lost bytes can't be cut off at all, they're redone once they have left 
 
   _ = run("work", design)
   Disk.drop_cache()
-  expect run("work", design) == [0, 1]
+  expect run("work", design).is_empty()
   expect_same_as_fresh(design)
 }
 
 // What the file may hold when a run of `two_spans` begins.
 type Past = nothing | paused | finished | damaged_padding | shorter | other_first_span | stayed
 
-// The clamp makes the last block independent of the two before it.
-fn two_spans() -> Text { "{cantilever(20)}support J17 x y z rx ry rz\n" }
+// Each span has two blocks, and the clamp makes the second span independent of the first.
+fn two_spans() -> Text { "{cantilever(26)}support J17 x y z rx ry rz\n" }
 
 fn Past.arrange(self) {
   design = two_spans()
@@ -127,7 +127,7 @@ fn Past.arrange(self) {
     :paused => run("work", design, most: 1)
     :finished | :damaged_padding => run("work", design)
     :shorter => run("work", cantilever(12))
-    :other_first_span => run("work", design.replace("J2 glulam deck", "J2 glulam heavy"))
+    :other_first_span => run("work", design.replace("J2 glulam deck", "J2 glulam heavy"), most: 3)
     :stayed => run("work", "{design}beam stay J2 J20 glulam deck pinned")
   }
 
@@ -163,7 +163,7 @@ fn finished_blocks(design: Str) -> List<Int> {
 }
 
 // The run that follows the failures may pause, and leave coefficients as well as results.
-fn check_failures(past: Past, failures: [Changes], most: Size?) {
+fn check_failures(past: Past, failures: [Int], most: Size?) {
   design = two_spans()
   past.arrange()
   for changes in failures { run_to_failure(design, changes) }
@@ -179,7 +179,12 @@ fn check_failures(past: Past, failures: [Changes], most: Size?) {
 }
 
 test "whichever write a failed sync loses, one more run puts it on the disk and keeps the rest" {
-  check_failures(each(Past.all), [each(0..=30)], most: each(none, 0))
+  check_failures(each(Past.all), [each(0..36)], most: each(none, 0))
+}
+
+// The first span's coefficients lie before a finished block, so the cut after that spares them.
+test "lost coefficients stay in doubt until they're safe, wherever the next run stops" {
+  check_failures(:other_first_span, [each(0..12), each(0..12)], most: 0)
 }
 
 type Failures = List<Changes> where it.size <= 4
@@ -189,7 +194,7 @@ test "lost writes are mended even if the runs that mend them fail too" (
   failures: Failures,
   pauses: Bool,
 ) {
-  check_failures(past, failures, most: if pauses { 0 } else { none })
+  check_failures(past, failures.map(changes => Int(changes)), most: if pauses { 0 } else { none })
 }
 
 // This file isn't a fresh run's, so it's compared with a copy that nothing interrupts.

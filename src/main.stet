@@ -22,11 +22,16 @@ claim before factoring.update_block(_, _, index) {
 
 claim never uses cholesky.update except [factoring.update_block]
 
-// Coefficients are only written where the file had nothing valid, and before any update.
+// Coefficients are only written where the file had nothing to keep, and before any update. The same
+// goes for the blocks that are cut off to make way for them.
 claim before WorkFile.assemble(_, _, indexes) {
-  not factoring.update_block called and every index in indexes {
-    WorkFile.stored_state(index: index) returned none and not factoring.was_found_finished(index)
-  }
+  not factoring.update_block called
+    and every index in indexes { factoring.was_found_missing(index) }
+}
+
+claim before WorkFile.cut_off(_, first) {
+  not factoring.update_block called
+    and every index: Int { index < first or not factoring.was_found_finished(index) }
 }
 
 // Figures are only worked out once every block has been found finished, or has been updated.

@@ -4,6 +4,11 @@
 //
 // The file has no cursor or counter that could disagree with the blocks. Each record says for
 // itself how far it has come, and which design it's good for.
+//
+// Bytes that a failed sync has lost still read back, and the run may be killed before it can cut
+// them off. So whatever it may have lost has to be written again by the next run. A result is found
+// in the stage. For any other write, the file is first marked as in doubt, by a stray byte beyond
+// its last whole page. The next staged block or the trim takes that mark away.
 import io
 import system { Disk }
 import ./blocks { Block, Shape, State }
@@ -85,9 +90,16 @@ pub fn open(path: Path, equations: Equations) -> WorkFile {
   claim before has_header(_) { io.File.lock(shared: false) returned _ }
   claim before is_unwritten(_) { io.File.lock(shared: false) returned _ }
 
-  // It writes nothing but the header, and what it hands on is on the disk.
-  claim before io.File.write_at(_, offset, bytes) { offset == 0 and bytes == header.bytes }
-  claim before io.File.resize(_, _) { is_unwritten returned true }
+  // It writes nothing but the header's page, it cuts no block off, and what it hands on is synced.
+  claim before io.File.write_at(_, offset, bytes) {
+    (offset == 0 and bytes == header.bytes)
+      or (offset == header.size and offset + bytes.size == page_size)
+  }
+
+  claim before io.File.resize(_, size) {
+    is_unwritten returned true or (last io.File.size returned found and size > found)
+  }
+
   claim if succeeds { io.File.sync returned _ }
 
   var slots = List<Slot>(), offset = page_size
@@ -111,6 +123,8 @@ pub fn open(path: Path, equations: Equations) -> WorkFile {
     file.resize(0)
     write_durably(file, 0, header)
   } else if has_header(file) {
+    clear_padding(file)
+
     // A killed run's last write may only be in memory, and this run is about to rely on it.
     sync(file, unsynced_from: 0)
   } else {
@@ -119,6 +133,21 @@ pub fn open(path: Path, equations: Equations) -> WorkFile {
 
   WorkFile { file, slots, stage_offset: offset }
 }
+
+// Clears any damage in the header's page. If the file is in doubt, an earlier repair may be lost.
+fn clear_padding(file: io.File) {
+  if not is_marked(file) and file.read_exact(header.size, padding.size) == padding { return }
+  mark(file, end: file.size().round_up(page_size))
+  file.write_at(header.size, padding)
+}
+
+// Marks the file as in doubt, and drops whatever it has beyond `end`, which is a page's end.
+fn mark(file: io.File, end: Int) { file.resize(end + 1) }
+
+fn is_marked(file: io.File) -> Bool { file.size() % page_size != 0 }
+
+// Whether coefficients that read back may not be on the disk.
+pub fn WorkFile.is_in_doubt(self) -> Bool { is_marked(@file) }
 
 fn has_header(file: io.File) -> Bool {
   claim never uses files except [files.read]
@@ -213,7 +242,11 @@ pub fn WorkFile.read(self, index: Int, state: State) -> Block {
 // again gives the same bytes.
 pub fn WorkFile.assemble(self, equations: Equations, indexes: [Int]) {
   proved require @is_for(equations)
-  claim never uses files except [io.File.write_at, sync]
+  claim never uses files except [io.File.resize, io.File.write_at, sync]
+
+  // The file is marked before anything is written, and the mark cuts no block off.
+  claim before io.File.resize(_, size) { size > @stage_offset and size % page_size != 0 }
+  claim before io.File.write_at(_, _, _) { io.File.resize returned _ }
 
   // It writes these blocks' coefficients in their own places, and nothing else.
   claim before io.File.write_at(_, offset, bytes) {
@@ -233,6 +266,7 @@ pub fn WorkFile.assemble(self, equations: Equations, indexes: [Int]) {
   }
 
   first = indexes.first() else return
+  mark(@file, end: @stage_offset)
   for at, index in indexes {
     // The blocks so far have been written. The proof is slow without this.
     invariant every done in indexes[..at] {
@@ -244,6 +278,14 @@ pub fn WorkFile.assemble(self, equations: Equations, indexes: [Int]) {
   }
 
   sync(@file, unsynced_from: @slots[first].offset)
+}
+
+// Removes this block and all that follows it, if there's such a block.
+pub fn WorkFile.cut_off(self, first: Int) {
+  claim before io.File.resize(_, size) { @slots.get(first)?.offset == size }
+  claim never uses files except [io.File.resize]
+
+  if @slots.get(first) is some(slot) { @file.resize(slot.offset) }
 }
 
 // Replaces a block's coefficients with the result of its update. At every moment, the disk has
@@ -273,7 +315,7 @@ pub fn WorkFile.commit(self, block: Block) {
   write_durably(@file, slot.offset, record)
 }
 
-// Finishes a commit that was interrupted, by copying the staged block to its place.
+// Finishes a commit that may have been interrupted, by copying the staged block to its place.
 pub fn WorkFile.restore(self, staged: Block) {
   proved require staged.state is :factored and @has_place_for(staged)
   spec place = @slots[staged.shape.index].offset
@@ -288,27 +330,18 @@ pub fn WorkFile.restore(self, staged: Block) {
   write_durably(@file, slot.offset, records.encode(staged, slot.fingerprint))
 }
 
-// Clears all that's neither the header nor a block: the stage, what a larger design left behind and
-// any damage in the header's page. So once every block is factored, the file's bytes don't depend
-// on its history.
+// Ends the file after its last block, without the stage, the mark or what a larger design left
+// behind. So once every block is factored, the file's bytes don't depend on its history.
 pub fn WorkFile.trim(self) {
-  // It touches neither the header's text nor a block.
-  claim before write_durably(_, offset, bytes) {
-    offset == header.size and offset + bytes.size == page_size
-  }
-
+  // It touches neither the header nor a block.
   claim before io.File.resize(_, size) { size == @stage_offset }
   claim if succeeds {
     after io.File.resize returned _ { io.File.sync returned _ }
   }
 
-  claim never uses files except [files.read, write_durably, io.File.resize, sync]
+  claim never uses files except [files.read, io.File.resize, sync]
 
-  if @file.read_exact(header.size, padding.size) != padding {
-    write_durably(@file, header.size, padding)
-  }
-
-  if @file.size() <= @stage_offset { return }
+  if @file.size() == @stage_offset { return }
   @file.resize(@stage_offset)
   sync(@file, unsynced_from: @stage_offset)
 }
@@ -327,14 +360,14 @@ fn write_durably(file: io.File, offset: Int, bytes: [u8]) {
 }
 
 // After a failed sync, Linux still reads back the bytes that it has lost, and no later sync saves
-// them. So they're cut off, or the next run would take them for finished work.
+// them. So they're cut off at once.
 fn sync(file: io.File, unsynced_from: Int) {
   claim before Disk.truncate_and_reopen(_, size) { size == unsynced_from and io.File.sync failed _ }
   claim succeeds or Disk.truncate_and_reopen called
   claim never uses files except [io.File.sync, Disk.truncate_and_reopen]
 
   file.sync() catch error {
-    // If every try fails, the checksums will show the loss once the bytes have left memory.
+    // If every try fails, the next run writes them again, as it does after a kill.
     for _ in 0..cut_tries {
       if Disk.truncate_and_reopen(file.handle, unsynced_from) is :ok(_) { break }
     }
