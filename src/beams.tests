@@ -90,6 +90,22 @@ test "moving a whole beam strains nothing" (end: [i8; 3], shift: [i8; 3], turn: 
   }
 }
 
+test "a beam's tilt is all of its ends' relative shift that isn't stretch" (
+  end: [i8; 3],
+  start_shift: [i8; 3],
+  end_shift: [i8; 3],
+  turn: [i8; 3],
+) {
+  if end == [0, 0, 0] { return }
+  design = one_beam("{end[0]} {end[1]} {end[2]}")
+  movement = end_values(vector_of(start_shift), vector_of(turn), vector_of(end_shift), zero)
+  shift = [0, 1, 2].map(axis => F64(end_shift[axis]) - F64(start_shift[axis]))
+  length = norm(vector_of(end))
+  stretch = [0, 1, 2].sum(axis => shift[axis] * F64(end[axis])) / length
+  square = tilt(design, design.beams[0], movement) * length
+  expect square >= 0.0 and square.hypot(stretch).is_near(shift.sum(it => it * it).sqrt(), 1e-9)
+}
+
 test "tension and sagging are positive" {
   design = one_beam("2 0 0")
   movement = end_values(zero, [0.0, 0.001, 0.0], [0.001, 0.0, 0.0], [0.0, -0.001, 0.0])
