@@ -36,6 +36,20 @@ test "a finished file isn't written again" {
   expect run("work", cantilever(20)).is_empty() and Disk.write_at.calls.size == writes
 }
 
+test "coefficients aren't written again after a pause, or after a stop that left a staged block" {
+  design = cantilever(30)
+  equations = equations_of(design)
+  is_paused = each(true, false)
+  _ = run("work", design, most: 0)
+  if not is_paused {
+    work_file.open("work", equations).commit(factor_in_memory(equations)[0])
+  }
+
+  writes = Disk.write_at.calls.size
+  _ = run("work", design, most: 0)
+  expect Disk.write_at.calls.size == writes + if is_paused { 0 } else { 1 }
+}
+
 test "each installment starts where the last one stopped" {
   design = cantilever(30)
   expect run("work", design, most: 0) == [0, 1, 2, 3]
