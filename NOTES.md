@@ -2,7 +2,9 @@
 
 ## Open questions about the spec
 
-None.
+- **Does rule 2 reach across a design change?** It's taken not to, in one case: a block's sync fails,
+  the run is killed before its cut, and the next run's design moves the stage (see below). The
+  alternative is to write every kept block again after a kill and such a change.
 
 ## Rules that must always hold
 
