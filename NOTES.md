@@ -2,15 +2,17 @@
 
 ## Open questions about the spec
 
-- **Does rule 2 reach across a design change?** It's taken not to, in one case: a block's sync fails,
-  the run is killed before its cut, and the next run's design moves the stage (see below). The
-  alternative is to write every kept block again after a kill and such a change.
+- **Does "today's answer" (rule 11) include the count of blocks?** It's taken not to, in one case. A
+  moment on a joint that has no angle used to get an equation, which spoiled blocks, against rule 10.
+  Now it gets none, in any design. The verdict is the same, but the blocks that a run says it keeps,
+  and so whether `--max-blocks` pauses it first, can differ.
 
 ## Rules that must always hold
 
 1. No block update is ever applied twice.
 2. A run that's interrupted and resumed ends with the same bytes, in the work file and in the
-   report, as one that isn't.
+   report, as one that isn't. This needn't cover a failed sync that's followed by both a kill and a
+   design change.
 3. Every block that a changed beam affects is recalculated.
 4. Finished blocks that a kill or a design change leaves valid are kept. But a block that a change
    moves in the file may be redone.
@@ -18,12 +20,26 @@
 6. The movements and forces that are reported are those of the design as it's written now.
 7. A file that isn't a work file is never overwritten.
 8. No report is printed in which a beam tilts by more than 0.1, or a joint turns by more than
-   100 mrad about x, y or z.
+   100 mrad about x, y or z, in any loading.
+9. No force at any point of any beam, in any loading, lies outside the envelope by more than
+   rounding, and each of its figures is reached in the loading that it names.
+10. One factorization serves every loading. Changing loads, weights, load cases or combinations redoes
+    no block.
+11. A design with no `case`, `line`, `weight` or `combination` gets the answer that it got before
+    those lines existed, byte for byte.
 
 ## Other rules
 
-- For now, buckling doesn't count as unstable, and loads act at joints only. The designer shares a
-  beam's own weight and the deck's load among the joints.
+- For now, buckling doesn't count as unstable. A load acts at a joint, or evenly along a whole beam.
+- A combination adds up loads, and not results. The factors of a load case that it names twice are
+  added first. So a load case that would overflow or move too far by itself does no harm.
+- A load case and a combination may have the same name. A combination can't name another one. A load
+  below a `combination` line still belongs to the last `case`, and counts in that combination.
+- A `weight` goes by the material's name, so another material with the same moduli doesn't get it.
+- A load case that no combination names is only reported if the design has no other mistake. A factor
+  of zero names it.
+- The message for an unknown keyword lists `case`, `line`, `weight` and `combination` only if the
+  design has a `case`, because of rule 11.
 - A structure also counts as unstable if it resists some movement with less than 1e-12 of its
   joints' own stiffness, since rounding would spoil its figures. A 100 mm wide cantilever of 132 m
   does, if it's made of 0.25 m beams. A mechanism is reported even if no load sets it moving.
@@ -32,7 +48,8 @@
 - The joint that turns most is the one with the largest turn about a single axis. The limits on tilt
   and turn apply to the figures before they're rounded for the report.
 - A joint whose beams are all pinned has no angle, and the report shows `-`. A moment on it, or a
-  joint with no beams and no support, makes the structure unstable.
+  joint with no beams and no support, makes the structure unstable. The moment is the sum within one
+  load case, and counts even if that case's factor is zero. That message names no loading.
 - The shear area is 5/6 of a rectangle, and 0.9 of a round section. A rectangle's torsion constant
   is Roark's approximation.
 - Equations are numbered along the design's longest axis, from the low end. A change there redoes
@@ -65,4 +82,4 @@
   text, such as a bare CR, is refused, even in a comment.
 - A design needs at least one beam. Several loads or supports on one joint add up.
 - A beam whose length or stiffness is outside 1e-50 to 1e50 (in m and kN) is refused, as are loads
-  that overflow floating point.
+  that overflow floating point, even if only in a moment between a beam's ends.
