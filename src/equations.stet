@@ -11,6 +11,9 @@ pub const least_stiffness_share = 1e-12
 
 pub data Unknown { joint: Size, direction: Direction }
 
+// A moment on a joint that has no angle, and the number of equations that come before that place.
+type LooseMoment { unknown: Unknown, position: Size }
+
 // A value for each joint of the design, by Direction.
 pub type JointValues = List<[F64; 6]>
 
@@ -21,38 +24,51 @@ pub type Equations {
   numbers: List<[Int?; 6]>,  // each joint's equations, by Direction
   beams_by_block: List<List<Size>> = [],
   joint_stiffness: JointValues,
+  first_loose_moment: LooseMoment?,
 }
   claim every index, shape in @shapes { shape.index == index }
 
 pub fn Equations.new(take design: Design) -> Equations {
-  unknowns = find_unknowns(design)
+  (unknowns, first_loose_moment) = find_unknowns(design)
   var numbers: List<[Int?; 6]> = List.filled(design.joints.size, [none; 6])
   for equation, unknown in unknowns { numbers[unknown.joint][Int(unknown.direction)] = equation }
 
   beam_order = order_of_sums(design)
   joint_stiffness = find_joint_stiffness(design, beam_order)
-  var equations = Equations { design, unknowns, numbers, joint_stiffness }
+  var equations = Equations { design, unknowns, numbers, joint_stiffness, first_loose_moment }
   equations.cut_into_blocks(beam_order)
   equations
 }
 
-// A joint that only has pinned beams has no angle to find. If a moment acts on it anyway, it gets
-// an equation with no stiffness, so that the structure is found to be unstable.
-fn find_unknowns(design: Design) -> List<Unknown> {
+// A joint that only has pinned beams has no angle to find. That holds even if a moment acts on it,
+// since a change to the loads mustn't change the table.
+fn find_unknowns(design: Design) -> (List<Unknown>, LooseMoment?) {
   var is_rigid = List.filled(design.joints.size, false), unknowns = List<Unknown>()
   for beam in design.beams {
     if not beam.is_pinned { (is_rigid[beam.start], is_rigid[beam.end]) = (true, true) }
   }
 
+  var first_loose: LooseMoment? = none
   for index in joint_order.along_sweep(design.joints.map(joint => joint.position)) {
     joint = design.joints[index]
     for at, direction in Direction.all {
-      is_needed = not direction.is_rotation or is_rigid[index] or joint.load[at] != 0.0
-      if is_needed and not joint.is_held[at] { unknowns.push(Unknown { joint: index, direction }) }
+      if joint.is_held[at] { continue }
+      unknown = Unknown { joint: index, direction }
+      if not direction.is_rotation or is_rigid[index] {
+        unknowns.push(unknown)
+      } else if first_loose is none and joint.load[at] != 0.0 {
+        first_loose = LooseMoment { unknown, position: unknowns.size }
+      }
     }
   }
 
-  unknowns
+  (unknowns, first_loose)
+}
+
+// The first moment that nothing resists, if it comes before this equation.
+pub fn Equations.loose_moment_before(self, equation: Int) -> Unknown? {
+  loose = try @first_loose_moment
+  if loose.position <= equation { loose.unknown } else { none }
 }
 
 // The order in which the beams' stiffnesses are added up. It decides how the sums are rounded, so

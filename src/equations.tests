@@ -18,9 +18,12 @@ test "equations run along the span, and leave out what's held or pinned" {
     support near x y z rx rz
     support middle x z rx ry
     load far rz 1
+    load far z 2
     """)
-  expect names(equations) == "near.ry middle.y middle.rz far.x far.y far.z far.rz"
-  expect equations.loads()[..8] == [0.0, 0.0, 0.0, 0.0, 0.0, 0.0, 1.0, 0.0]
+  expect names(equations) == "near.ry middle.y middle.rz far.x far.y far.z"
+  expect equations.loads()[..8] == [0.0, 0.0, 0.0, 0.0, 0.0, 2.0, 0.0, 0.0]
+  expect equations.loose_moment_before(5) is none
+  expect equations.loose_moment_before(6) == Unknown { joint: 0, direction: :rz }
 }
 
 // Renumbering would spoil every block. These are Swiss survey coordinates, and the span runs north.

@@ -2,11 +2,11 @@
 import cli
 import io
 import system { Disk }
-import ./blocks { State }
+import ./blocks { State, height }
 import ./cholesky
 import ./design { Design }
 import ./design_file
-import ./equations { Equations }
+import ./equations { Equations, Unknown }
 import ./factoring
 import ./report
 import ./results
@@ -106,8 +106,11 @@ fn run(options: Options) {
   equations = read_design(options.design.path())
   text = solve(equations, options) catch failure {
     fail match failure {
-      cholesky.WeakPivot(weak) => unstable(equations, weak.equation)
-      stability.Mechanism(mechanism) => unstable(equations, mechanism.equation)
+      cholesky.WeakPivot(weak) => unstable(
+        equations.design,
+        equations.loose_moment_before(weak.equation) else equations.unknowns[weak.equation],
+      )
+      stability.Mechanism(mechanism) => unstable(equations.design, mechanism.unknown)
       results.TooFar(worst) => too_far(equations.design, worst)
       results.Untrustworthy(why) => Stop {
         exit: if why is :overflow { :bad_design } else { :failed },
@@ -148,6 +151,12 @@ fn solve(equations: Equations, options: Options) -> Text {
 
   left = factoring.advance(work, equations, states, options.max_blocks)
   if left > 0 {
+    // A moment that nothing resists is reported once its place is reached, as a weak pivot is.
+    next = factoring.unfinished(states).last_items(left)[0]
+    if equations.loose_moment_before(next * height - 1) is some(unknown) {
+      fail stability.Mechanism { unknown }
+    }
+
     fail Stop { exit: :paused, message: "paused with {left.with_noun("block", "blocks")} to go" }
   }
 
@@ -162,9 +171,8 @@ fn starting_point(states: [State?]) -> Text {
   "{summary}, and starting at block {(first + 1).with_commas()}"
 }
 
-fn unstable(equations: Equations, equation: Int) -> Stop {
-  unknown = equations.unknowns[equation]
-  joint = equations.design.joints[unknown.joint].name
+fn unstable(design: Design, unknown: Unknown) -> Stop {
+  joint = design.joints[unknown.joint].name
   Stop {
     exit: :unstable,
     message: "the structure is unstable: next to nothing holds joint {joint} in {unknown.direction.name}",

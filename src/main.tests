@@ -331,6 +331,37 @@ test "an unstable structure is reported without figures, and can be mended" with
   })
 }
 
+// The hook hangs on a pin, so it has no angle. Its equation is in the first block.
+const hook = "joint hook 0.5 0 -1\nbeam tie J2 hook glulam deck pinned\nsupport hook x y\n"
+const loose_hook = "the structure is unstable: next to nothing holds joint hook in ry"
+
+test "a moment on a joint that has no angle is unstable, and redoes no block" with scenarios {
+  design = cantilever(20) + hook
+  with_design(design, () => {
+    first = run_command("design work")
+    write_file("design", "{design}load hook ry 1")
+    expect run_command("design work") == stopped(1, ["keeping 3 of 3 blocks", loose_hook])
+
+    write_file("design", "{design}load hook ry 1\nload hook ry -1")
+    expect run_command("design work")
+      == CommandResult { stdout: first.stdout, stderr: "bridge: keeping 3 of 3 blocks\n" }
+  })
+}
+
+test "such a moment is reported unless a weak pivot or a pause comes first" with scenarios {
+  (line, option, exit_code, verdict) = each(
+    ("joint late 0.6 0 0", "", 1, loose_hook),
+    ("joint early 0.4 0 0", "", 1, loose_hook.replace("hook in ry", "early in x")),
+    ("", " --max-blocks 1", 1, loose_hook),
+    ("", " --max-blocks 0", 4, "paused with 3 blocks to go"),
+  )
+
+  with_design("{cantilever(20)}{hook}load hook ry 1\nload hook rz 1\n{line}", () => {
+    expect run_command("design work{option}")
+      == stopped(exit_code, ["keeping 0 of 3 blocks, and starting at block 1", verdict])
+  })
+}
+
 test "a swing that rounding may hide gets no figures either" with scenarios {
   with_design(swing_bridge(each(0..6), 100, "x y z rx ry"), () => {
     result = run_command("design work")

@@ -7,10 +7,10 @@ import math
 import random
 import ./blocks { Block }
 import ./cholesky
-import ./equations { Equations, least_stiffness_share }
+import ./equations { Equations, Unknown, least_stiffness_share }
 
-// This equation's unknown is part of a movement that next to nothing resists.
-pub data Mechanism { equation: Int }
+// This unknown is part of a movement that next to nothing resists.
+pub data Mechanism { unknown: Unknown }
 
 // A round overestimates the softest movement's stiffness if little of the push falls on it. But a
 // movement that's too soft gains on the rest each round, by at least the estimate's ratio to the
@@ -23,6 +23,7 @@ const most_rounds = 20
 
 pub fn check<E>(equations: Equations, factored: fn(Int) -> Block fails E) fails Mechanism | E {
   count = equations.unknowns.size
+  if equations.loose_moment_before(count) is some(unknown) { fail Mechanism { unknown } }
   if count == 0 { return }
 
   // Weighting by these makes shifts and turns, and stiff and soft joints, comparable.
@@ -41,7 +42,7 @@ pub fn check<E>(equations: Equations, factored: fn(Int) -> Block fails E) fails 
     share = 1.0 / norm(movement)
     if not (share > least_stiffness_share) {
       equation = movement.find_max_by(part => part.abs()) else panic("there are unknowns")
-      fail Mechanism { equation }
+      fail Mechanism { unknown: equations.unknowns[equation] }
     }
 
     margin *= share / least_stiffness_share

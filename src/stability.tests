@@ -105,7 +105,7 @@ test "the joint that's named is one that moves" {
   equations = equations_of("{cantilever(each(1, 20, 100))}{sliding_chain(1e-13)}")
   done = factor_in_memory(equations)
   check(equations, index => done[index]) catch mechanism {
-    unknown = equations.unknowns[mechanism.equation]
+    unknown = mechanism.unknown
     expect equations.design.joints[unknown.joint].name.starts_with("C") and unknown.direction == :x
     return
   }
