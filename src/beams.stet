@@ -1,10 +1,11 @@
 // The mechanics of one straight, elastic beam, with shear deformation (Timoshenko's beam).
 //
 // A beam resists six independent ways of being deformed, each like a spring of its own. Its
-// stiffness coefficients and its forces both follow from those springs.
+// stiffness coefficients and its forces both follow from those springs. A load along the beam adds
+// the forces that it would cause if both joints were held still.
 import ./design { Beam, Design }
 
-type Vector = [F64; 3]
+pub type Vector = [F64; 3]
 
 // A value for each Direction at a beam's start, and then for each at its end.
 pub type EndValues = [F64; 12]
@@ -14,21 +15,46 @@ pub data Spring { stiffness: F64, weights: EndValues }
 
 // Bending in one plane. `arc` is the curve that a constant moment makes, and `sway` is the S-shape
 // that shear makes.
-type Bending { arc: Spring, sway: Spring }
+type Bending { toward: Vector, arc: Spring, sway: Spring }
 
-type Springs { length: F64, stretch: Spring, twist: Spring, sideways: Bending, upright: Bending }
+type Springs {
+  length: F64,
+  along: Vector,
+  stretch: Spring,
+  twist: Spring,
+  sideways: Bending,
+  upright: Bending,
+}
 
 // A moment is positive if it stretches the side that faces down the beam's own y or z axis, as
-// sagging does. The shear is the moment's rate of change from the start to the end.
-pub data PlaneForces { shear: F64 = 0.0, start_moment: F64 = 0.0, end_moment: F64 = 0.0 }
-
-// `axial` is positive in tension.
-pub data Forces {
-  axial: F64,
-  torsion: F64 = 0.0,
-  sideways: PlaneForces = PlaneForces {},
-  upright: PlaneForces = PlaneForces {},
+// sagging does. The shear is the moment's slope.
+pub data PlaneForces {
+  start_shear: F64,
+  end_shear: F64,
+  start_moment: F64,
+  end_moment: F64,
+  peak_moment: F64,  // where the shear changes sign, or else at the start
 }
+
+// The axial force is positive in tension.
+pub data Forces {
+  start_axial: F64,
+  end_axial: F64,
+  torsion: F64,
+  sideways: PlaneForces,
+  upright: PlaneForces,
+}
+
+pub table Force   | label: Str {
+  axial           | "N"
+  sideways_shear  | "Vy"
+  upright_shear   | "Vz"
+  torsion         | "T"
+  upright_moment  | "My"
+  sideways_moment | "Mz"
+}
+
+pub data Range { least: F64, greatest: F64 }
 
 // A beam counts as vertical if it leans by less than this share of its length, in x and in y.
 const vertical_lean = 0.01
@@ -46,17 +72,50 @@ pub fn is_computable(design: Design, beam: Beam) -> Bool {
     and springs(design, beam).all(spring => 1e-50 < spring.stiffness < 1e50)
 }
 
-pub fn forces(design: Design, beam: Beam, movement: EndValues) -> Forces {
+// `line_load` is in kN per meter of the beam, along the design's axes.
+pub fn forces(design: Design, beam: Beam, movement: EndValues, line_load: Vector) -> Forces {
   rigid = rigid_springs(design, beam)
   axial = rigid.stretch.force(movement)
-  if beam.is_pinned { return Forces { axial } }
+  half_load = dot(line_load, rigid.along) * (rigid.length / 2.0)
   Forces {
-    axial,
-    torsion: rigid.twist.force(movement),
-    sideways: rigid.sideways.forces(rigid.length, movement),
-    upright: rigid.upright.forces(rigid.length, movement),
+    start_axial: axial + half_load,
+    end_axial: axial - half_load,
+    torsion: if beam.is_pinned { 0.0 } else { rigid.twist.force(movement) },
+    sideways: rigid.sideways.forces(rigid.length, movement, line_load, beam.is_pinned),
+    upright: rigid.upright.forces(rigid.length, movement, line_load, beam.is_pinned),
   }
 }
+
+// What a line load does to the beam's joints while they're held still. The load is symmetric, so
+// shear deformation doesn't change this.
+pub fn end_loads(design: Design, beam: Beam, line_load: Vector) -> EndValues {
+  (length, along) = length_and_direction(design, beam)
+  half = scaled(line_load, length / 2.0)
+  if beam.is_pinned { return end_values(half, zero, half, zero) }
+  moment = scaled(cross(along, line_load), length * length / 12.0)
+  end_values(half, moment, half, scaled(moment, -1.0))
+}
+
+// The least and the greatest value anywhere along the beam. Both are NaN if any of them is.
+pub fn Forces.range(self, force: Force) -> Range {
+  match force {
+    :axial => range_of(@start_axial, @end_axial)
+    :sideways_shear => range_of(@sideways.start_shear, @sideways.end_shear)
+    :upright_shear => range_of(@upright.start_shear, @upright.end_shear)
+    :torsion => range_of(@torsion, @torsion)
+    :upright_moment => @upright.moment_range()
+    :sideways_moment => @sideways.moment_range()
+  }
+}
+
+fn PlaneForces.moment_range(self) -> Range {
+  ends = range_of(@start_moment, @end_moment)
+  Range { least: min(ends.least, @peak_moment), greatest: max(ends.greatest, @peak_moment) }
+}
+
+fn range_of(a: F64, b: F64) -> Range { Range { least: min(a, b), greatest: max(a, b) } }
+
+pub fn Range.largest_size(self) -> F64 { max(@least.abs(), @greatest.abs()) }
 
 // How far one end moves relative to the other, square to the beam, as a share of its length.
 pub fn tilt(design: Design, beam: Beam, movement: EndValues) -> F64 {
@@ -74,10 +133,37 @@ pub fn Spring.force(self, movement: EndValues) -> F64 {
   @stiffness * stretch
 }
 
-fn Bending.forces(self, length: F64, movement: EndValues) -> PlaneForces {
-  middle = @arc.force(movement)
-  rise = @sway.force(movement)
-  PlaneForces { shear: 2.0 * rise / length, start_moment: middle - rise, end_moment: middle + rise }
+fn Bending.forces(
+  self,
+  length: F64,
+  movement: EndValues,
+  line_load: Vector,
+  is_pinned: Bool,
+) -> PlaneForces {
+  load = dot(line_load, @toward)
+  (middle, rise) = if is_pinned {
+    (0.0, 0.0)
+  } else {
+    (@arc.force(movement) + load * (length * length / 12.0), @sway.force(movement))
+  }
+
+  (shear, half_load) = (2.0 * rise / length, load * (length / 2.0))
+  (start_shear, end_shear) = (shear - half_load, shear + half_load)
+  (start_moment, end_moment) = (middle - rise, middle + rise)
+  PlaneForces {
+    start_shear,
+    end_shear,
+    start_moment,
+    end_moment,
+    peak_moment: start_moment
+      + start_shear * (share_to_zero(start_shear, end_shear) * length / 2.0),
+  }
+}
+
+// How far a value that changes evenly gets before it changes sign, or 0 if it never does.
+fn share_to_zero(start: F64, end: F64) -> F64 {
+  // Unlike the difference of the two, their ratio can't overflow to a wrong answer.
+  if start < 0.0 < end or end < 0.0 < start { 1.0 / (1.0 - end / start) } else { 0.0 }
 }
 
 fn length_and_direction(design: Design, beam: Beam) -> (F64, Vector) {
@@ -98,6 +184,7 @@ fn rigid_springs(design: Design, beam: Beam) -> Springs {
   Beam { material, section, .. } = beam
   Springs {
     length,
+    along,
     stretch: Spring {
       stiffness: material.elastic_modulus * section.area / length,
       weights: end_values(scaled(along, -1.0), zero, along, zero),
@@ -117,6 +204,7 @@ fn bending(beam: Beam, length: F64, inertia: F64, along: Vector, toward: Vector)
   shear_ratio = 12.0 * flexural / (beam.material.shear_modulus * beam.section.shear_area * length)
   axis = cross(along, toward)
   Bending {
+    toward,
     arc: Spring { stiffness: flexural, weights: end_values(zero, scaled(axis, -1.0), zero, axis) },
     sway: Spring {
       stiffness: 3.0 * flexural / (1.0 + shear_ratio),
@@ -144,6 +232,8 @@ fn scaled(vector: Vector, factor: F64) -> Vector {
 }
 
 fn norm(vector: Vector) -> F64 { vector.sum(part => part * part).sqrt() }
+
+fn dot(a: Vector, b: Vector) -> F64 { a[0] * b[0] + a[1] * b[1] + a[2] * b[2] }
 
 fn cross(a: Vector, b: Vector) -> Vector {
   [a[1] * b[2] - a[2] * b[1], a[2] * b[0] - a[0] * b[2], a[0] * b[1] - a[1] * b[0]]

@@ -1,3 +1,4 @@
+import arrays
 import ./design_file
 
 // A beam from the origin to `end`, with E = 1e7 kN/m², G = 5e5 kN/m² and a section of 0.1 × 0.3 m.
@@ -109,7 +110,61 @@ test "a beam's tilt is all of its ends' relative shift that isn't stretch" (
 test "tension and sagging are positive" {
   design = one_beam("2 0 0")
   movement = end_values(zero, [0.0, 0.001, 0.0], [0.001, 0.0, 0.0], [0.0, -0.001, 0.0])
-  found = forces(design, design.beams[0], movement)
-  expect found.axial.is_near(150.0, 1e-9)
-  expect found.upright.start_moment.is_near(2.25, 1e-9) and found.upright.shear == 0.0
+  found = forces(design, design.beams[0], movement, zero)
+  expect found.start_axial.is_near(150.0, 1e-9) and found.end_axial == found.start_axial
+  expect found.upright.start_moment.is_near(2.25, 1e-9)
+  expect found.upright.start_shear == 0.0 and found.upright.end_shear == 0.0
+}
+
+fn expect_range(found: Forces, force: Force, least: F64, greatest: F64) {
+  range = found.range(force)
+  expect range.least.is_near(least, 1e-9) and range.greatest.is_near(greatest, 1e-9)
+}
+
+test "a clamped beam under a line load has the textbook's forces" {
+  design = one_beam("6 0 0")
+  found = forces(design, design.beams[0], [0.0; 12], [1.0, 4.0, -2.0])
+  expect found.start_axial == 3.0 and found.end_axial == -3.0
+  expect found.upright.start_shear == 6.0 and found.sideways.start_shear == -12.0
+  expect_range(found, :upright_moment, -2.0 * 36.0 / 12.0, 2.0 * 36.0 / 24.0)
+  expect_range(found, :sideways_moment, -4.0 * 36.0 / 24.0, 4.0 * 36.0 / 12.0)
+  expect end_loads(design, design.beams[0], [1.0, 4.0, -2.0])
+    == [3.0, 12.0, -6.0, 0.0, 6.0, 12.0, 3.0, 12.0, -6.0, 0.0, -6.0, -12.0]
+}
+
+// Of each 5 kN, 4 act square to the beam and 3 along it.
+test "a pinned beam is a simple span, however its joints turn" {
+  design = one_beam("4 0 3", "pinned")
+  found = forces(design, design.beams[0], end_values(zero, [0.1; 3], zero, zero), [0.0, 0.0, -5.0])
+  expect found.upright.start_moment == 0.0 and found.upright.end_moment == 0.0
+  expect_range(found, :axial, -7.5, 7.5)
+  expect_range(found, :upright_shear, -10.0, 10.0)
+  expect_range(found, :upright_moment, 0.0, 4.0 * 25.0 / 8.0)
+  expect_range(found, :torsion, 0.0, 0.0)
+  expect end_loads(design, design.beams[0], [0.0, 0.0, -5.0])
+    == end_values([0.0, 0.0, -12.5], zero, [0.0, 0.0, -12.5], zero)
+}
+
+test "a moment's range is that of its parabola, between the ends" (turns: [i8; 2], load: i8) {
+  design = one_beam("2 0 0")
+  turn = arrays.map(turns, it => F64(it) * 1e-4)
+  movement = end_values(zero, [0.0, turn[0], 0.0], zero, [0.0, turn[1], 0.0])
+  found = forces(design, design.beams[0], movement, [0.0, 0.0, F64(load)])
+  (start, end) = (found.upright.start_moment, found.upright.end_moment)
+  samples = List.filled_by(2001, n => {
+    x = F64(n) / 1000.0
+    start + (end - start) * x / 2.0 - F64(load) * x * (2.0 - x) / 2.0
+  })
+
+  // Between two samples, the parabola gets up to 128 × 0.001² / 8 further.
+  range = found.range(:upright_moment)
+  expect samples.all(moment => range.least - 1e-9 <= moment <= range.greatest + 1e-9)
+  expect samples.any(moment => moment.is_near(range.least, 2e-5))
+  expect samples.any(moment => moment.is_near(range.greatest, 2e-5))
+}
+
+test "a peak is found even if the shears' difference overflows" {
+  design = one_beam("2 0 0", "pinned")
+  found = forces(design, design.beams[0], [0.0; 12], [0.0, 0.0, -1.5e308])
+  expect found.range(:upright_moment).greatest == 0.75e308
 }

@@ -35,9 +35,9 @@ fn beam_forces(design: Design, results: Results) -> Text {
   for index, forces in results.forces {
     (upright, sideways) = (forces.upright, forces.sideways)
     values = [
-      forces.axial,
-      sideways.shear,
-      upright.shear,
+      forces.start_axial,
+      sideways.start_shear,
+      upright.start_shear,
       forces.torsion,
       upright.start_moment,
       upright.end_moment,

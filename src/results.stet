@@ -58,7 +58,9 @@ pub fn find<E>(equations: Equations, factored: fn(Int) -> Block fails E) -> Resu
   movements = equations.by_joint(values)
   results = Results {
     movements,
-    forces: design.beams.map(beam => beams.forces(design, beam, at_ends(movements, beam))),
+    forces: design.beams.map(
+      beam => beams.forces(design, beam, at_ends(movements, beam), [0.0; 3])
+    ),
     reactions: find_reactions(design, movements),
   }
 

@@ -33,12 +33,12 @@ test "a cantilever of 5 m bends as the textbook says" {
   expect_close(tip[5], 2.0 * 25.0 / (2.0 * sideways))
 
   root = results.forces[0]
-  expect_close(root.axial, 7.0)
+  expect_close(root.start_axial, 7.0)
   expect_close(root.torsion, 0.5)
-  expect_close(root.upright.shear, 1.0)
+  expect_close(root.upright.start_shear, 1.0)
   expect_close(root.upright.start_moment, -5.0)
   expect_close(root.upright.end_moment, -4.75)
-  expect_close(root.sideways.shear, -2.0)
+  expect_close(root.sideways.start_shear, -2.0)
   expect_close(root.sideways.start_moment, 10.0)
   for at, reaction in [-7.0, -2.0, 1.0, -0.5, -5.0, -10.0] {
     expect_close(results.reactions[0][at], reaction)
@@ -87,7 +87,7 @@ test "a pinned triangle carries its load as statics says" {
     support top y
     load top z -12
     """)
-  for at, force in [-10.0, -10.0, 8.0] { expect_close(results.forces[at].axial, force) }
+  for at, force in [-10.0, -10.0, 8.0] { expect_close(results.forces[at].start_axial, force) }
 
   // By virtual work, the sag is the sum of N² L / (E A P).
   expect_close(results.movements[2][2], -(2.0 * 100.0 * 5.0 + 64.0 * 8.0) / (axial * 12.0))
