@@ -81,14 +81,22 @@ fn divided(take column: Column, divisor: F64) -> Column {
   column
 }
 
-// Replaces the loads in `values` with the movements that they cause. It reads the blocks of L
-// forward and then backward, and holds one at a time.
-pub fn substitute<E>(edit values: [F64], factored: fn(Int) -> Block fails E) fails E {
-  require values.size % height == 0
+// Replaces each list of loads with the movements that they cause. However many lists there are, it
+// reads the blocks of L once forward and once backward, and holds one at a time.
+pub fn substitute<E>(edit lists: [List<F64>], factored: fn(Int) -> Block fails E) fails E {
+  require lists.size > 0, lists.all(values => values.size == lists[0].size)
+  require lists[0].size % height == 0
 
-  count = values.size / height
-  for index in 0..count { substitute_forward(edit values, factored(index)) }
-  for index in reverse 0..count { substitute_backward(edit values, factored(index)) }
+  count = lists[0].size / height
+  for index in 0..count {
+    block = factored(index)
+    for edit values in lists { substitute_forward(edit values, block) }
+  }
+
+  for index in reverse 0..count {
+    block = factored(index)
+    for edit values in lists { substitute_backward(edit values, block) }
+  }
 }
 
 fn substitute_forward(edit values: [F64], block: Block) {

@@ -71,8 +71,11 @@ test "substitution finds the movements that the loads came from" {
   }
 
   done = factor_by_blocks(table, first_columns)
-  substitute(edit values, index => done[index])
-  for row in 0..size { expect values[row].is_near(movements[row], 1e-12) }
+  var lists = [values, values.map(load => -2.0 * load)]
+  substitute(edit lists, index => done[index])
+  for row in 0..size {
+    expect lists[0][row].is_near(movements[row], 1e-12) and lists[1][row] == -2.0 * lists[0][row]
+  }
 }
 
 test "an equation with no stiffness left is named" {

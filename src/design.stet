@@ -14,8 +14,10 @@ pub data Joint {
   name: Text,
   position: [F64; 3],
   is_held: [Bool; 6] = [false; 6],  // by Direction
-  load: [F64; 6] = [0.0; 6],        // by Direction
 }
+
+// A value for each joint of the design, by Direction.
+pub type JointValues = List<[F64; 6]>
 
 // Both moduli are in kN/m².
 pub data Material { elastic_modulus: F64, shear_modulus: F64 }
@@ -47,4 +49,20 @@ pub fn Beam.joint_at(self, position: Int) -> Size {
   if position < 6 { @start } else { @end }
 }
 
-pub data Design { joints: List<Joint> = [], beams: List<Beam> = [] }
+pub data JointLoad { joint: Size, direction: Direction, amount: F64 }
+
+pub data LoadCase { joint_loads: List<JointLoad> = [] }
+
+// Loads that act together, and get their own part of the report.
+pub data Loading {
+  name: Text?,
+  factors: Map<Size, F64>,  // by index into the design's load cases
+}
+
+// A design that has no `case` line has one load case, and one loading with no name.
+pub data Design {
+  joints: List<Joint> = [],
+  beams: List<Beam> = [],
+  cases: List<LoadCase> = [],
+  loadings: List<Loading> = [],
+}

@@ -1,7 +1,7 @@
 // Reads a design from the text that README.md describes.
 import unicode
 import ./beams
-import ./design { Beam, Design, Direction, Joint, Material, Section }
+import ./design { Beam, Design, Direction, Joint, JointLoad, LoadCase, Loading, Material, Section }
 import ./sections
 
 pub data BadLine { number: Int, problem: Text }
@@ -15,6 +15,7 @@ table Keyword | form: Str {
   beam        | "beam NAME START END MATERIAL SECTION [pinned]"
   support     | "support JOINT DIRECTION..."
   load        | "load JOINT DIRECTION AMOUNT"
+  case        | "case NAME"
 }
 
 const meters_per_millimeter = 0.001
@@ -37,20 +38,39 @@ fn look_up<T: Copy>(names: Names<T>, name: Str) -> T {
 }
 
 type Reader {
+  has_cases: Bool,  // anywhere in the file
   design: Design = Design {},
   materials: Names<Material> = Names { kind: :material },
   sections: Names<Section> = Names { kind: :section },
   joints: Names<Size> = Names { kind: :joint },
   beams: Names<Size> = Names { kind: :beam },
+  cases: Names<Size> = Names { kind: :case },
 }
 
 pub fn parse(text: Str) -> Design {
-  var reader = Reader {}
-  for index, line in text.trim_prefix("\u{feff}").lines() {
+  lines = text.trim_prefix("\u{feff}").lines()
+  var reader = Reader { has_cases: lines.any(line => begins_case(line)) }
+  if not reader.has_cases { reader.design.cases.push(LoadCase {}) }
+  for index, line in lines {
     reader.read_line(line) catch e { fail BadLine { number: index + 1, problem: e.text } }
   }
 
+  reader.design.loadings = reader.loadings()
   reader.design
+}
+
+fn words_of(line: Str) -> List<Str> { line.cut('#').0.words().list() }
+
+// The first test only saves time.
+fn begins_case(line: Str) -> Bool { line.contains("case") and words_of(line) is ["case", _] }
+
+fn Reader.loadings(self) -> List<Loading> {
+  if not @has_cases { return [alone(none, 0)] }
+  @cases.values.map((name, index) => alone(name, index))
+}
+
+fn alone(take name: Text?, case: Size) -> Loading {
+  Loading { name, factors: Map.of_pairs([(case, 1.0)]) }
 }
 
 // Editors disagree on whether these end a line, so it's unclear where a comment would end.
@@ -63,12 +83,10 @@ fn Reader.read_line(edit self, line: Str) {
     fail Problem { text: "there's a line break here that isn't LF or CR LF" }
   }
 
-  words = line.cut('#').0.words().list()
+  words = words_of(line)
   if words.is_empty() { return }
 
-  keyword = Keyword.from_name(words[0])
-    else fail Problem { text: "expected material, section, joint, beam, support or load" }
-
+  keyword = Keyword.from_name(words[0]) else fail Problem { text: "expected {@keywords()}" }
   match (keyword, words[1..]) {
     (:material, [name, elastic, shear]) => @materials.define(name, Material {
       elastic_modulus: positive(elastic) * kilopascals_per_megapascal,
@@ -96,11 +114,31 @@ fn Reader.read_line(edit self, line: Str) {
       for word in words[2..] { @design.joints[joint].is_held[Int(direction(word))] = true }
     }
     (:load, [name, word, amount]) => {
-      joint = look_up(@joints, name)
-      @design.joints[joint].load[Int(direction(word))] += number(amount)
+      load = JointLoad {
+        joint: look_up(@joints, name),
+        direction: direction(word),
+        amount: number(amount),
+      }
+
+      @last_case().joint_loads.push(load)
+    }
+    (:case, [name]) => {
+      @cases.define(name, @design.cases.size)
+      @design.cases.push(LoadCase {})
     }
     else => fail Problem { text: "expected {keyword.form}" }
   }
+}
+
+// A design without load cases has to get the same answer as before there were any, to the byte.
+fn Reader.keywords(self) -> Str {
+  if not @has_cases { return "material, section, joint, beam, support or load" }
+  "material, section, joint, beam, support, load or case"
+}
+
+fn Reader.last_case(edit self) -> edit LoadCase fails Problem {
+  if @design.cases.is_empty() { fail Problem { text: "there's no case above this line" } }
+  @design.cases[@design.cases.size - 1]
 }
 
 fn Reader.add_beam(edit self, take beam: Beam) {

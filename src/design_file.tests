@@ -1,3 +1,5 @@
+import ./samples { joint_loads }
+
 const opening = """
   material oak 11000 690
   section post rectangle 100 200
@@ -24,7 +26,7 @@ test "a design is read in meters and kilonewtons" {
 test "the supports and loads of a joint add up" {
   design = parse("{opening}support A x z\nsupport A rx\nload A z -2\nload A z -3\nload A ry 1")
   expect design.joints[0].is_held == [true, false, true, true, false, false]
-  expect design.joints[0].load == [0.0, 0.0, -5.0, 0.0, 1.0, 0.0]
+  expect joint_loads(design)[0] == [0.0, 0.0, -5.0, 0.0, 1.0, 0.0]
 }
 
 test "a file from a Windows editor is read" {
@@ -58,7 +60,7 @@ test "however its lines end, a design is read whole or refused" (lines: List<(Li
     return
   }
 
-  expect design.joints[0].load[2] == total
+  expect joint_loads(design)[0][2] == total
 }
 
 test "no kind of line ending lets a comment hide the next line" {
@@ -92,4 +94,23 @@ test "a beam is refused if its length or its stiffness is outside 1e-50 to 1e50"
   (length, modulus) = each(("1e-51", "1e-40"), ("1e51", "1e40"), ("1", "1e-52"), ("1", "1e50"))
   expect problem_with("joint C {length} 0 0\nmaterial m {modulus} 1\nbeam b A C m post pinned")
     == "7: b is too large or too small to calculate"
+}
+
+test "each load case is a loading, with the loads below its line" {
+  design = parse("{opening}case wind\nload A y 1\nload A y 2\ncase empty\ncase A\nload A z 4")
+  expect design.loadings.filter_map(loading => loading.name) == ["wind", "empty", "A"]
+  expect design.cases.map(case => case.joint_loads.map(load => load.amount))
+    == [[1.0, 2.0], [], [4.0]]
+  expect joint_loads(design)[0] == [0.0, 3.0, 0.0, 0.0, 0.0, 0.0]
+}
+
+test "each mistake in a load case is named, with its line" {
+  expect problem_with("case") == "5: expected case NAME"
+  expect problem_with("load A z 1\ncase dead load") == "6: expected case NAME"
+  expect problem_with("case dead\ncase dead") == "6: there's already a case named dead"
+  expect problem_with("load A z 0\nload A z 1\n\tcase dead # own")
+    == "5: there's no case above this line"
+  expect problem_with("load A z 1\n# case dead\njoint case 1 1 1") == "nothing"
+  expect problem_with("bolt A\ncase dead")
+    == "5: expected material, section, joint, beam, support, load or case"
 }

@@ -1,7 +1,7 @@
 // Gives each of a design's unknown movements an equation, and builds the stiffness table's blocks.
 import ./beams
 import ./blocks { Block, Column, Shape, height }
-import ./design { Beam, Design, Direction }
+import ./design { Beam, Design, Direction, JointValues }
 import ./joint_order
 
 // Rounding leaves about 1e-16 of a joint's stiffness where there's really none. A structure that
@@ -13,9 +13,6 @@ pub data Unknown { joint: Size, direction: Direction }
 
 // A moment on a joint that has no angle, and the number of equations that come before that place.
 type LooseMoment { unknown: Unknown, position: Size }
-
-// A value for each joint of the design, by Direction.
-pub type JointValues = List<[F64; 6]>
 
 pub type Equations {
   pub readonly design: Design,
@@ -48,6 +45,7 @@ fn find_unknowns(design: Design) -> (List<Unknown>, LooseMoment?) {
     if not beam.is_pinned { (is_rigid[beam.start], is_rigid[beam.end]) = (true, true) }
   }
 
+  moments = find_moments(design)
   var first_loose: LooseMoment? = none
   for index in joint_order.along_sweep(design.joints.map(joint => joint.position)) {
     joint = design.joints[index]
@@ -56,13 +54,34 @@ fn find_unknowns(design: Design) -> (List<Unknown>, LooseMoment?) {
       unknown = Unknown { joint: index, direction }
       if not direction.is_rotation or is_rigid[index] {
         unknowns.push(unknown)
-      } else if first_loose is none and joint.load[at] != 0.0 {
+      } else if first_loose is none and moments.has(unknown) {
         first_loose = LooseMoment { unknown, position: unknowns.size }
       }
     }
   }
 
   (unknowns, first_loose)
+}
+
+// The places where any one load case has a moment.
+fn find_moments(design: Design) -> Set<Unknown> {
+  var places = Set<Unknown>()
+  for case in design.cases {
+    var sums = Map<Unknown, F64>()
+    for load in case.joint_loads {
+      if not load.direction.is_rotation { continue }
+      sums.get_or_insert(
+        Unknown { joint: load.joint, direction: load.direction },
+        0.0,
+      ) += load.amount
+    }
+
+    for place, sum in sums {
+      if sum != 0.0 { places.add(place) }
+    }
+  }
+
+  places
 }
 
 // The first moment that nothing resists, if it comes before this equation.
@@ -174,10 +193,11 @@ pub fn Equations.least_pivots(self, index: Int) -> Column {
   pivots
 }
 
-pub fn Equations.loads(self) -> List<F64> {
-  var loads = @unknowns.map(unknown => @design.joints[unknown.joint].load[Int(unknown.direction)])
-  loads.grow_to(@size(), 0.0)
-  loads
+// Picks each equation's value from its joint's.
+pub fn Equations.by_equation(self, values: JointValues) -> List<F64> {
+  var picked = @unknowns.map(unknown => values[unknown.joint][Int(unknown.direction)])
+  picked.grow_to(@size(), 0.0)
+  picked
 }
 
 // Spreads a value for each equation over the joints, with zeros where there's no equation.

@@ -1,6 +1,6 @@
 import math { tau }
 import random
-import ./samples { cantilever, equations_of, random_frame, timber, walkway }
+import ./samples { cantilever, equations_of, joint_loads, random_frame, timber, walkway }
 
 fn names(equations: Equations) -> Text {
   equations.unknowns
@@ -21,7 +21,8 @@ test "equations run along the span, and leave out what's held or pinned" {
     load far z 2
     """)
   expect names(equations) == "near.ry middle.y middle.rz far.x far.y far.z"
-  expect equations.loads()[..8] == [0.0, 0.0, 0.0, 0.0, 0.0, 2.0, 0.0, 0.0]
+  expect equations.by_equation(joint_loads(equations.design))[..8]
+    == [0.0, 0.0, 0.0, 0.0, 0.0, 2.0, 0.0, 0.0]
   expect equations.loose_moment_before(5) is none
   expect equations.loose_moment_before(6) == Unknown { joint: 0, direction: :rz }
 }

@@ -111,11 +111,7 @@ fn run(options: Options) {
         equations.loose_moment_before(weak.equation) else equations.unknowns[weak.equation],
       )
       stability.Mechanism(mechanism) => unstable(equations.design, mechanism.unknown)
-      results.TooFar(worst) => too_far(equations.design, worst)
-      results.Untrustworthy(why) => Stop {
-        exit: if why is :overflow { :bad_design } else { :failed },
-        message: why.message,
-      }
+      results.Rejected(rejected) => rejection(equations.design, rejected)
       work_file.Refusal(why) => Stop {
         exit: :failed,
         message: "{options.work.path().display()}: {why.message}",
@@ -177,6 +173,19 @@ fn unstable(design: Design, unknown: Unknown) -> Stop {
     exit: :unstable,
     message: "the structure is unstable: next to nothing holds joint {joint} in {unknown.direction.name}",
   }
+}
+
+fn rejection(design: Design, rejected: results.Rejected) -> Stop {
+  stop = match rejected.fault {
+    :too_far(worst) => too_far(design, worst)
+    :untrustworthy(why) => Stop {
+      exit: if why is :overflow { :bad_design } else { :failed },
+      message: why.message,
+    }
+  }
+
+  name = design.loadings[rejected.loading].name else return stop
+  Stop { ..stop, message: "loading {name}: {stop.message}" }
 }
 
 fn too_far(design: Design, worst: results.TooFar) -> Stop {

@@ -100,7 +100,7 @@ fn expect_stiffened_report_of(frame: Frame, factor: F64, result: CommandResult) 
   equations = equations_of(frame.stiffened(factor).design())
   done = factor_in_memory(equations)
   rows = frame.report()
-  for joint, movement in results.find(equations, index => done[index]).movements {
+  for joint, movement in results.find(equations, index => done[index])[0].movements {
     for at, figure in rows[joint].figures {
       if figure is some(value) { expect (movement[at] * 1000.0 * factor).is_near(value, 6e-4) }
     }
@@ -678,5 +678,70 @@ test "two runs at once act as if one came after the other" with scenarios {
   with_design(cantilever(12), () => {
     write_file("changed", cantilever(12).replace("J11 glulam deck", "J11 glulam heavy"))
     check_concurrent("design work", each("design work", "changed work"), busy: ["another run"])
+  })
+}
+
+// A cantilever of 0.25 m, with no loads.
+fn stub() -> Text { "{girder(1)}support J0 x y z rx ry rz\n" }
+
+test "each load case gets its own tables" with scenarios {
+  expected = """
+    Loading down
+
+    Movements (mm, mrad)
+    joint      x      y       z     rx     ry     rz
+    J0     0.000  0.000   0.000  0.000  0.000  0.000
+    J1     0.000  0.000  -0.089  0.000  0.056  0.000
+
+    Beam forces (kN, kNm)
+    beam     N1     N2    Vy1    Vy2    Vz1    Vz2      T     My1    My2    Mz1    Mz2   |My|   |Mz|
+    B1    0.000  0.000  0.000  0.000  4.000  4.000  0.000  -1.000  0.000  0.000  0.000  1.000  0.000
+
+    Reactions (kN, kNm)
+    joint      x      y      z     rx      ry     rz
+    J0     0.000  0.000  4.000  0.000  -1.000  0.000
+
+    Loading \u{fffd}pull
+
+    Movements (mm, mrad)
+    joint      x      y      z     rx     ry     rz
+    J0     0.000  0.000  0.000  0.000  0.000  0.000
+    J1     0.005  0.000  0.000  0.000  0.000  0.000
+
+    Beam forces (kN, kNm)
+    beam     N1     N2    Vy1    Vy2    Vz1    Vz2      T    My1    My2    Mz1    Mz2   |My|   |Mz|
+    B1    6.000  6.000  0.000  0.000  0.000  0.000  0.000  0.000  0.000  0.000  0.000  0.000  0.000
+
+    Reactions (kN, kNm)
+    joint       x      y      z     rx     ry     rz
+    J0     -6.000  0.000  0.000  0.000  0.000  0.000
+
+    """
+  with_design("{stub()}case down\nload J1 z -4\ncase \u{1b}pull\nload J1 x 6", () => {
+    expect run_command("design work").stdout == expected
+  })
+}
+
+test "the first loading that fails decides the message, and none is printed" with scenarios {
+  (tilting, overflowing) = ("load J1 z -2000", "load J1 x 1e308\nload J1 x 1e308")
+  (second, third, exit_code, verdict) = each(
+    (tilting, overflowing, 1, moved_too_far("beam B1 tilts most")),
+    (overflowing, tilting, 2, "the loads are too large to calculate"),
+    ("load J1 rx 50", tilting, 1, moved_too_far("joint J1 turns most")),
+  )
+
+  with_design("{stub()}case a\nload J1 z -1\ncase b\n{second}\ncase c\n{third}", () => {
+    expect run_command("design work") == stopped(exit_code, [
+      "keeping 0 of 1 block, and starting at block 1",
+      "loading b: {verdict}",
+    ])
+  })
+}
+
+test "moments in two load cases don't cancel on a joint that has no angle" with scenarios {
+  cases = "case a\nload J20 z -2000\ncase b\nload hook ry 1\ncase c\nload hook ry -1"
+  with_design("{girder(20)}support J0 x y z rx ry rz\n{hook}{cases}", () => {
+    expect run_command("design work")
+      == stopped(1, ["keeping 0 of 3 blocks, and starting at block 1", loose_hook])
   })
 }

@@ -1,16 +1,29 @@
-// The results as three tables of text, in the order of the design file.
+// The results as tables of text, in the order of the design file.
 import unicode
+import ./beams { Forces }
 import ./design { Design, Direction }
 import ./equations { Equations }
 import ./results { Results }
 
-pub fn text(equations: Equations, results: Results) -> Text {
-  [
-    movements(equations, results),
-    beam_forces(equations.design, results),
-    reactions(equations.design, results),
-  ].join("\n")
+// `all` has the results of each loading.
+pub fn text(equations: Equations, all: [Results]) -> Text {
+  design = equations.design
+  var parts = List<Text>()
+  for index, results in all {
+    name = design.loadings[index].name
+    if name is some(it) { parts.push(heading("Loading {it}")) }
+    parts.push(movements(equations, results))
+    parts.push(
+      if name is none { short_forces(design, results) } else { full_forces(design, results) }
+    )
+    parts.push(reactions(design, results))
+  }
+
+  parts.join("\n")
 }
+
+// As a table's cell, a name has its control characters replaced.
+fn heading(text: Str) -> Text { unicode.format_table([[text]], []) }
 
 // Stands where a figure has no meaning, as for the angle of a joint whose beams are all pinned.
 const no_figure = "-"
@@ -30,26 +43,52 @@ fn movements(equations: Equations, results: Results) -> Text {
   titled_table("Movements (mm, mrad)", "joint x y z rx ry rz", rows)
 }
 
-fn beam_forces(design: Design, results: Results) -> Text {
+// Without load cases, loads act at joints only, so N, Vy and Vz are the same all along a beam.
+fn short_forces(design: Design, results: Results) -> Text {
+  beam_table(design, results, "beam N Vy Vz T My1 My2 Mz1 Mz2", forces => [
+    forces.start_axial,
+    forces.sideways.start_shear,
+    forces.upright.start_shear,
+    forces.torsion,
+    forces.upright.start_moment,
+    forces.upright.end_moment,
+    forces.sideways.start_moment,
+    forces.sideways.end_moment,
+  ])
+}
+
+fn full_forces(design: Design, results: Results) -> Text {
+  beam_table(design, results, "beam N1 N2 Vy1 Vy2 Vz1 Vz2 T My1 My2 Mz1 Mz2 |My| |Mz|", forces => [
+    forces.start_axial,
+    forces.end_axial,
+    forces.sideways.start_shear,
+    forces.sideways.end_shear,
+    forces.upright.start_shear,
+    forces.upright.end_shear,
+    forces.torsion,
+    forces.upright.start_moment,
+    forces.upright.end_moment,
+    forces.sideways.start_moment,
+    forces.sideways.end_moment,
+    forces.range(:upright_moment).largest_size(),
+    forces.range(:sideways_moment).largest_size(),
+  ])
+}
+
+fn beam_table(
+  design: Design,
+  results: Results,
+  headings: Str,
+  values: fn(Forces) -> List<F64>,
+) -> Text {
   var rows = List<List<Text>>()
   for index, forces in results.forces {
-    (upright, sideways) = (forces.upright, forces.sideways)
-    values = [
-      forces.start_axial,
-      sideways.start_shear,
-      upright.start_shear,
-      forces.torsion,
-      upright.start_moment,
-      upright.end_moment,
-      sideways.start_moment,
-      sideways.end_moment,
-    ]
     var row: List<Text> = [design.beams[index].name]
-    for value in values { row.push(figure(value)) }
+    for value in values(forces) { row.push(figure(value)) }
     rows.push(row)
   }
 
-  titled_table("Beam forces (kN, kNm)", "beam N Vy Vz T My1 My2 Mz1 Mz2", rows)
+  titled_table("Beam forces (kN, kNm)", headings, rows)
 }
 
 fn reactions(design: Design, results: Results) -> Text {

@@ -2,11 +2,12 @@
 import ./beams { EndValues, Forces }
 import ./blocks { Block }
 import ./cholesky
-import ./design { Beam, Design }
-import ./equations { Equations, JointValues }
+import ./design { Beam, Design, JointValues }
+import ./equations { Equations }
+import ./loads { Loads }
 import ./stability
 
-// Only `find` makes these, so there are none for an unstable structure.
+// The figures of one loading. Only `find` makes these, so there are none for an unstable structure.
 pub type Results {
   pub readonly movements: JointValues,
   pub readonly forces: List<Forces>,  // by beam
@@ -33,6 +34,11 @@ pub table Untrustworthy | message: Str {
 // or if none tilts too far, the joint that turns most.
 pub type TooFar = tilt(beam: Size) | turn(joint: Size)
 
+pub type Fault = untrustworthy(Untrustworthy) | too_far(TooFar)
+
+// The first loading whose figures can't be reported.
+pub data Rejected { loading: Size, fault: Fault }
+
 const most_tilt = 0.1
 const most_turn = 0.1  // radians, about any one axis
 
@@ -40,33 +46,45 @@ const most_turn = 0.1  // radians, about any one axis
 // movement would take alone.
 const balance_tolerance = 1e-10
 
-pub fn find<E>(equations: Equations, factored: fn(Int) -> Block fails E) -> Results
-    fails stability.Mechanism | Untrustworthy | TooFar | E {
+// The results of each of the design's loadings.
+pub fn find<E>(equations: Equations, factored: fn(Int) -> Block fails E) -> List<Results>
+    fails stability.Mechanism | Rejected | E {
   // It's this structure that has passed the one check, and these figures that have passed the
   // other.
   claim if succeeds {
-    stability.check(equations: equations) returned _ and check_balance(equations, result) returned _
+    stability.check(equations: equations) returned _
+      and every results in result { check_balance(equations, results) returned _ }
   }
 
-  claim if succeeds { result.is_within_limits(equations.design) }
+  claim if succeeds { result.size == equations.design.loadings.size }
+  claim if succeeds {
+    every results in result { results.is_within_limits(equations.design) }
+  }
 
   stability.check(equations, factored)
-  var values = equations.loads()
+  design = equations.design
+  applied = design.loadings.map(loading => loads.of_loading(design, loading))
+  var values = applied.map(it => equations.by_equation(it.on_joints))
   cholesky.substitute(edit values, factored)
 
-  design = equations.design
-  movements = equations.by_joint(values)
-  results = Results {
-    movements,
-    forces: design.beams.map(
-      beam => beams.forces(design, beam, at_ends(movements, beam), [0.0; 3])
-    ),
-    reactions: find_reactions(design, movements),
+  var found = List<Results>()
+  for loading, solution in values {
+    results = of_movements(design, applied[loading], equations.by_joint(solution))
+    check_balance(equations, results) catch why {
+      fail Rejected { loading, fault: :untrustworthy(why) }
+    }
+
+    check_limits(design, results) catch worst { fail Rejected { loading, fault: :too_far(worst) } }
+    found.push(results)
   }
 
-  check_balance(equations, results)
-  check_limits(design, results)
-  results
+  found
+}
+
+fn of_movements(design: Design, applied: Loads, take movements: JointValues) -> Results {
+  forces = design.beams.map(beam => beams.forces(design, beam, at_ends(movements, beam), [0.0; 3]))
+  reactions = find_reactions(design, applied, movements)
+  Results { movements, forces, reactions }
 }
 
 fn at_ends(values: JointValues, beam: Beam) -> EndValues {
@@ -75,8 +93,8 @@ fn at_ends(values: JointValues, beam: Beam) -> EndValues {
   ends
 }
 
-fn find_reactions(design: Design, movements: JointValues) -> JointValues {
-  var reactions = design.joints.map(joint => joint.load)
+fn find_reactions(design: Design, applied: Loads, movements: JointValues) -> JointValues {
+  var reactions = copy applied.on_joints
   for edit joint in reactions {
     for edit force in joint { force = -force }
   }

@@ -1,4 +1,6 @@
-import ./samples { cantilever, equations_of, factor_in_memory, girder, random_frame, timber }
+import ./samples {
+  cantilever, equations_of, factor_in_memory, girder, joint_loads, random_frame, timber,
+}
 
 // The stiffnesses of the samples' `deck` section.
 const axial = 1e7 * 0.03
@@ -9,7 +11,7 @@ const shear = 5e5 * 0.025
 fn solve(design: Str) -> Results {
   equations = equations_of(design)
   done = factor_in_memory(equations)
-  find(equations, index => done[index])
+  copy find(equations, index => done[index])[0]
 }
 
 // For a design that `glulam` would let move too far. Its movements are this many times smaller.
@@ -96,10 +98,12 @@ test "a pinned triangle carries its load as statics says" {
 test "in any frame, the supports balance the loads' force and moment" (seed: u8) {
   design = random_frame(seed, 20)
   results = solve_stiffened(design)
+  applied = joint_loads(equations_of(design).design)
   var total = [0.0; 6]
   for index, joint in equations_of(design).design.joints {
     for at in 0..6 {
-      force = joint.load[at] + if joint.is_held[at] { results.reactions[index][at] } else { 0.0 }
+      force = applied[index][at]
+        + if joint.is_held[at] { results.reactions[index][at] } else { 0.0 }
       total[at] += force
       if at < 3 {
         total[3 + (at + 1) % 3] += force * joint.position[(at + 2) % 3]
@@ -114,7 +118,10 @@ test "in any frame, the supports balance the loads' force and moment" (seed: u8)
 test "a stale block gives no figures" {
   design = cantilever(20)
   stale = factor_in_memory(equations_of(design.replace("J19 glulam deck", "J19 glulam heavy")))
-  expect find(equations_of(design), index => stale[index]) fails Untrustworthy.unbalanced
+  expect find(equations_of(design), index => stale[index]) fails Rejected {
+    loading: 0,
+    fault: :untrustworthy(:unbalanced),
+  }
 }
 
 test "a joint may be out of balance by 1e-10 of the forces, either way, and no more" {
@@ -139,7 +146,10 @@ test "extreme loads are calculated or refused" {
   expect solve(
     "{girder(3)}support J0 x y z rx ry rz\nload J3 z {each("0", "1e-320")}"
   ).movements[3][2] < 1e-300
-  expect solve("{cantilever(20)}load J20 y 1.7e308") fails Untrustworthy.overflow
+  expect solve("{cantilever(20)}load J20 y 1.7e308") fails Rejected {
+    loading: 0,
+    fault: :untrustworthy(:overflow),
+  }
 }
 
 // Two pinned posts, of 2 m and 1 m. Soft bars hold their heads, and give 1 m under 1 kN.
@@ -164,8 +174,15 @@ fn two_posts(loads: Str) -> Text {
 
 test "the beam that tilts most is named, however far they move" {
   scale = each("", "e200")
-  expect solve(two_posts("load head0 x 3{scale}\nload head1 x -2{scale}")) fails TooFar.tilt(2)
-  expect solve(two_posts("load head0 x 5{scale}\nload head1 x -2{scale}")) fails TooFar.tilt(0)
+  expect solve(two_posts("load head0 x 3{scale}\nload head1 x -2{scale}")) fails Rejected {
+    loading: 0,
+    fault: :too_far(:tilt(2)),
+  }
+
+  expect solve(two_posts("load head0 x 5{scale}\nload head1 x -2{scale}")) fails Rejected {
+    loading: 0,
+    fault: :too_far(:tilt(0)),
+  }
 }
 
 test "stretching is no tilt, however far it goes" {
@@ -176,12 +193,18 @@ test "stretching is no tilt, however far it goes" {
 test "a turn counts about each axis by itself" {
   design = "{girder(1)}support J0 x y z rx ry rz\nload J1 ry {0.09 * upright / 0.25}\n"
   expect solve("{design}load J1 rz {-0.09 * sideways / 0.25}") succeeds
-  expect solve("{design}load J1 rz {-0.101 * sideways / 0.25}") fails TooFar.turn(1)
+  expect solve("{design}load J1 rz {-0.101 * sideways / 0.25}") fails Rejected {
+    loading: 0,
+    fault: :too_far(:turn(1)),
+  }
 }
 
 test "a stale block isn't taken for a structure that moves too far" {
   design = "{cantilever(20)}load J20 z -1000\n"
   stale = factor_in_memory(equations_of(design.replace("J19 glulam deck", "J19 glulam heavy")))
-  expect solve(design) fails TooFar.tilt(_)
-  expect find(equations_of(design), index => stale[index]) fails Untrustworthy.unbalanced
+  expect solve(design) fails Rejected { loading: 0, fault: :too_far(:tilt(_)) }
+  expect find(equations_of(design), index => stale[index]) fails Rejected {
+    loading: 0,
+    fault: :untrustworthy(:unbalanced),
+  }
 }

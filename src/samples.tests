@@ -2,9 +2,10 @@
 import random
 import ./blocks { Block }
 import ./cholesky
-import ./design { Design }
+import ./design { Design, JointValues }
 import ./design_file
 import ./equations { Equations }
+import ./loads
 
 // E is 1e7 kN/m² and G is 5e5 kN/m². `deck` has an area of 0.03 m² and an inertia of 2.25e-4 m⁴.
 pub const timber = """
@@ -19,6 +20,11 @@ pub fn design_of(text: Str) -> Design {
 }
 
 pub fn equations_of(text: Str) -> Equations { Equations(design_of(text)) }
+
+// The loads of the design's first loading.
+pub fn joint_loads(design: Design) -> JointValues {
+  loads.of_loading(design, design.loadings[0]).on_joints
+}
 
 // Factors the whole table from scratch, with no file.
 pub fn factor_in_memory(equations: Equations) -> List<Block> {

@@ -33,10 +33,10 @@ pub fn check<E>(equations: Equations, factored: fn(Int) -> Block fails E) fails 
   var margin = 1.0
   for _ in 0..most_rounds {
     size = norm(movement)
-    var values = List.filled(equations.size(), 0.0)
-    for at, weight in weights { values[at] = weight * movement[at] / size }
+    var values = [List.filled(equations.size(), 0.0)]
+    for at, weight in weights { values[0][at] = weight * movement[at] / size }
     cholesky.substitute(edit values, factored)
-    for at, weight in weights { movement[at] = weight * values[at] }
+    for at, weight in weights { movement[at] = weight * values[0][at] }
 
     // The push had a size of 1. This is worded so that a NaN fails too.
     share = 1.0 / norm(movement)
