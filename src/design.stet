@@ -40,6 +40,7 @@ pub data Beam {
   start: Size,  // an index into the design's joints, as `end` is
   end: Size,
   material: Material,
+  material_number: Size,  // tells apart materials that have the same moduli
   section: Section,
   is_pinned: Bool,  // A beam that's pinned at both ends only pulls or pushes.
 }
@@ -51,7 +52,17 @@ pub fn Beam.joint_at(self, position: Int) -> Size {
 
 pub data JointLoad { joint: Size, direction: Direction, amount: F64 }
 
-pub data LoadCase { joint_loads: List<JointLoad> = [] }
+// It acts evenly on the whole beam. The amount is in kN per meter of its length.
+pub data LineLoad { beam: Size, direction: Direction, amount: F64 } where not direction.is_rotation
+
+// It acts downward on every beam of the material. The amount is in kN/m³.
+pub data Weight { material_number: Size, amount: F64 }
+
+pub data LoadCase {
+  joint_loads: List<JointLoad> = [],
+  line_loads: List<LineLoad> = [],
+  weights: List<Weight> = [],
+}
 
 // Loads that act together, and get their own part of the report.
 pub data Loading {
@@ -66,3 +77,5 @@ pub data Design {
   cases: List<LoadCase> = [],
   loadings: List<Loading> = [],
 }
+
+pub fn Design.has_cases(self) -> Bool { @loadings[0].name is not none }

@@ -1,7 +1,9 @@
 // Reads a design from the text that README.md describes.
 import unicode
 import ./beams
-import ./design { Beam, Design, Direction, Joint, JointLoad, LoadCase, Loading, Material, Section }
+import ./design {
+  Beam, Design, Direction, Joint, JointLoad, LineLoad, LoadCase, Loading, Material, Section, Weight,
+}
 import ./sections
 
 pub data BadLine { number: Int, problem: Text }
@@ -16,6 +18,8 @@ table Keyword | form: Str {
   support     | "support JOINT DIRECTION..."
   load        | "load JOINT DIRECTION AMOUNT"
   case        | "case NAME"
+  line        | "line BEAM DIRECTION AMOUNT"
+  weight      | "weight MATERIAL AMOUNT"
 }
 
 const meters_per_millimeter = 0.001
@@ -37,10 +41,13 @@ fn look_up<T: Copy>(names: Names<T>, name: Str) -> T {
     else fail Problem { text: "no {names.kind.name} named {name} is defined above this line" }
 }
 
+type NumberedMaterial { number: Size, moduli: Material }
+
 type Reader {
   has_cases: Bool,  // anywhere in the file
   design: Design = Design {},
-  materials: Names<Material> = Names { kind: :material },
+  only_case: LoadCase = LoadCase {},  // for the loads of a file that has no `case`
+  materials: Names<NumberedMaterial> = Names { kind: :material },
   sections: Names<Section> = Names { kind: :section },
   joints: Names<Size> = Names { kind: :joint },
   beams: Names<Size> = Names { kind: :beam },
@@ -50,13 +57,11 @@ type Reader {
 pub fn parse(text: Str) -> Design {
   lines = text.trim_prefix("\u{feff}").lines()
   var reader = Reader { has_cases: lines.any(line => begins_case(line)) }
-  if not reader.has_cases { reader.design.cases.push(LoadCase {}) }
   for index, line in lines {
     reader.read_line(line) catch e { fail BadLine { number: index + 1, problem: e.text } }
   }
 
-  reader.design.loadings = reader.loadings()
-  reader.design
+  reader.finish()
 }
 
 fn words_of(line: Str) -> List<Str> { line.cut('#').0.words().list() }
@@ -64,9 +69,13 @@ fn words_of(line: Str) -> List<Str> { line.cut('#').0.words().list() }
 // The first test only saves time.
 fn begins_case(line: Str) -> Bool { line.contains("case") and words_of(line) is ["case", _] }
 
-fn Reader.loadings(self) -> List<Loading> {
-  if not @has_cases { return [alone(none, 0)] }
-  @cases.values.map((name, index) => alone(name, index))
+fn Reader.finish(take self) -> Design {
+  if not @has_cases {
+    return Design { ..@design, cases: [@only_case], loadings: [alone(none, 0)] }
+  }
+
+  loadings = @cases.values.map((name, index) => alone(name, index))
+  Design { ..@design, loadings }
 }
 
 fn alone(take name: Text?, case: Size) -> Loading {
@@ -88,10 +97,14 @@ fn Reader.read_line(edit self, line: Str) {
 
   keyword = Keyword.from_name(words[0]) else fail Problem { text: "expected {@keywords()}" }
   match (keyword, words[1..]) {
-    (:material, [name, elastic, shear]) => @materials.define(name, Material {
-      elastic_modulus: positive(elastic) * kilopascals_per_megapascal,
-      shear_modulus: positive(shear) * kilopascals_per_megapascal,
-    })
+    (:material, [name, elastic, shear]) => {
+      moduli = Material {
+        elastic_modulus: positive(elastic) * kilopascals_per_megapascal,
+        shear_modulus: positive(shear) * kilopascals_per_megapascal,
+      }
+
+      @materials.define(name, NumberedMaterial { number: @materials.values.size, moduli })
+    }
     (:section, [name, "rectangle", width, depth]) =>
       @sections.define(name, sections.rectangle(millimeters(width), millimeters(depth)))
     (:section, [name, "round", diameter]) =>
@@ -105,7 +118,8 @@ fn Reader.read_line(edit self, line: Str) {
         name,
         start: look_up(@joints, start),
         end: look_up(@joints, end),
-        material: look_up(@materials, material),
+        material: look_up(@materials, material).moduli,
+        material_number: look_up(@materials, material).number,
         section: look_up(@sections, section),
         is_pinned: words.size == 7,
       })
@@ -120,11 +134,24 @@ fn Reader.read_line(edit self, line: Str) {
         amount: number(amount),
       }
 
-      @last_case().joint_loads.push(load)
+      edit case = if @has_cases { @last_case() } else { @only_case }
+      case.joint_loads.push(load)
     }
     (:case, [name]) => {
       @cases.define(name, @design.cases.size)
       @design.cases.push(LoadCase {})
+    }
+    (:line, [name, word, amount]) => {
+      load = LineLoad { beam: look_up(@beams, name), direction: axis(word), amount: number(amount) }
+      @last_case().line_loads.push(load)
+    }
+    (:weight, [name, amount]) => {
+      weight = Weight {
+        material_number: look_up(@materials, name).number,
+        amount: positive(amount),
+      }
+
+      @last_case().weights.push(weight)
     }
     else => fail Problem { text: "expected {keyword.form}" }
   }
@@ -133,7 +160,7 @@ fn Reader.read_line(edit self, line: Str) {
 // A design without load cases has to get the same answer as before there were any, to the byte.
 fn Reader.keywords(self) -> Str {
   if not @has_cases { return "material, section, joint, beam, support or load" }
-  "material, section, joint, beam, support, load or case"
+  "material, section, joint, beam, support, load, case, line or weight"
 }
 
 fn Reader.last_case(edit self) -> edit LoadCase fails Problem {
@@ -168,4 +195,9 @@ fn millimeters(word: Str) -> F64 { positive(word) * meters_per_millimeter }
 
 fn direction(word: Str) -> Direction {
   Direction.from_name(word) else fail Problem { text: "{word} isn't x, y, z, rx, ry or rz" }
+}
+
+fn axis(word: Str) -> Direction {
+  if Direction.from_name(word) is some(found) and not found.is_rotation { return found }
+  fail Problem { text: "{word} isn't x, y or z" }
 }

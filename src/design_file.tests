@@ -112,5 +112,28 @@ test "each mistake in a load case is named, with its line" {
     == "5: there's no case above this line"
   expect problem_with("load A z 1\n# case dead\njoint case 1 1 1") == "nothing"
   expect problem_with("bolt A\ncase dead")
-    == "5: expected material, section, joint, beam, support, load or case"
+    == "5: expected material, section, joint, beam, support, load, case, line or weight"
+}
+
+const beam_line = "beam b A Brücke oak post\n"
+
+test "a line load or a weight needs a case above it, even if the design has none" {
+  expect problem_with("{beam_line}{each("line b z -1", "weight oak 7")}{each("", "\ncase late")}")
+    == "6: there's no case above this line"
+}
+
+test "each mistake in a line load or a weight is named, with its line" {
+  (line, problem) = each(
+    ("line b z", "expected line BEAM DIRECTION AMOUNT"),
+    ("line A z 1", "no beam named A is defined above this line"),
+    ("line b rx 1", "rx isn't x, y or z"),
+    ("line b down 1", "down isn't x, y or z"),
+    ("line b z much", "much isn't a number"),
+    ("weight oak", "expected weight MATERIAL AMOUNT"),
+    ("weight ash 7", "no material named ash is defined above this line"),
+    ("weight oak 0", "0 isn't above zero"),
+    ("weight oak -7", "-7 isn't above zero"),
+  )
+
+  expect problem_with("{beam_line}case dead\n{line}") == "7: {problem}"
 }

@@ -1,5 +1,5 @@
 // What the loads do to a structure whose table has been factored.
-import ./beams { EndValues, Forces }
+import ./beams { EndValues, Force, Forces }
 import ./blocks { Block }
 import ./cholesky
 import ./design { Beam, Design, JointValues }
@@ -82,7 +82,11 @@ pub fn find<E>(equations: Equations, factored: fn(Int) -> Block fails E) -> List
 }
 
 fn of_movements(design: Design, applied: Loads, take movements: JointValues) -> Results {
-  forces = design.beams.map(beam => beams.forces(design, beam, at_ends(movements, beam), [0.0; 3]))
+  forces = List.filled_by(design.beams.size, index => {
+    beam = design.beams[index]
+    beams.forces(design, beam, at_ends(movements, beam), applied.on_beams[index])
+  })
+
   reactions = find_reactions(design, applied, movements)
   Results { movements, forces, reactions }
 }
@@ -117,6 +121,12 @@ fn check_balance(equations: Equations, results: Results) {
     and results.movements.all(joint => joint.all(movement => movement.abs() < 1e300))
   if not is_finite { fail Untrustworthy.overflow }
 
+  // A line load's moment can overflow by itself. A design without load cases has no such loads, and
+  // has to get the answer that it always did.
+  if equations.design.has_cases() and not results.forces.all(forces => are_finite(forces)) {
+    fail Untrustworthy.overflow
+  }
+
   // The smallest size stands for loads so tiny that floating point has no digits left for them.
   var largest_movement = 1e-200, largest_imbalance = 0.0
   for equation, unknown in equations.unknowns {
@@ -127,6 +137,10 @@ fn check_balance(equations: Equations, results: Results) {
   }
 
   if largest_imbalance > balance_tolerance * largest_movement { fail Untrustworthy.unbalanced }
+}
+
+fn are_finite(forces: Forces) -> Bool {
+  Force.all.all(force => forces.range(force).largest_size().is_finite())
 }
 
 // A structure that only a slight kink holds up passes the stability check, but moves absurdly far.

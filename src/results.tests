@@ -208,3 +208,37 @@ test "a stale block isn't taken for a structure that moves too far" {
     fault: :untrustworthy(:unbalanced),
   }
 }
+
+test "a cantilever of 5 m under a line load bends as the textbook says, in one beam or many" {
+  count = each(1, 20)
+  var design = "{girder(count, 5.0 / F64(count))}support J0 x y z rx ry rz\ncase deck\n"
+  for n in 1..=count {
+    design.add("line B{n} x 3\nline B{n} y 0.02\nline B{n} z -2\n")
+  }
+
+  results = solve(design)
+  tip = results.movements[count]
+  expect_close(tip[0], 3.0 * 25.0 / (2.0 * axial))
+  expect_close(tip[1], 0.02 * (625.0 / (8.0 * sideways) + 25.0 / (2.0 * shear)))
+  expect_close(tip[2], -2.0 * (625.0 / (8.0 * upright) + 25.0 / (2.0 * shear)))
+  expect_close(tip[4], 2.0 * 125.0 / (6.0 * upright))
+  expect_close(results.forces[0].start_axial, 15.0)
+  expect_close(results.forces[0].upright.start_moment, -25.0)
+  for at, reaction in [-15.0, -0.1, 10.0, 0.0, -25.0, -0.25] {
+    expect_close(results.reactions[0][at], reaction)
+  }
+}
+
+test "a moment that only overflows between the joints is refused" {
+  design = """
+    {timber}joint A 0 0 0
+    joint B 100 0 0
+    beam b A B glulam deck pinned
+    support A x y z
+    support B x y z
+    case deck
+    line b {each("y", "z")} {each(1, -1)}
+    """
+  expect solve("{design}e305") succeeds
+  expect solve("{design}e306") fails Rejected { loading: 0, fault: :untrustworthy(:overflow) }
+}
