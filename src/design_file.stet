@@ -20,6 +20,7 @@ table Keyword | form: Str {
   case        | "case NAME"
   line        | "line BEAM DIRECTION AMOUNT"
   weight      | "weight MATERIAL AMOUNT"
+  combination | "combination NAME FACTOR CASE [FACTOR CASE]..."
 }
 
 const meters_per_millimeter = 0.001
@@ -43,6 +44,8 @@ fn look_up<T: Copy>(names: Names<T>, name: Str) -> T {
 
 type NumberedMaterial { number: Size, moduli: Material }
 
+type CaseLine { index: Size, line_number: Int, is_combined: Bool = false }
+
 type Reader {
   has_cases: Bool,  // anywhere in the file
   design: Design = Design {},
@@ -51,14 +54,17 @@ type Reader {
   sections: Names<Section> = Names { kind: :section },
   joints: Names<Size> = Names { kind: :joint },
   beams: Names<Size> = Names { kind: :beam },
-  cases: Names<Size> = Names { kind: :case },
+  cases: Names<CaseLine> = Names { kind: :case },
+  combinations: Names<Map<Size, F64>> = Names { kind: :combination },
 }
 
 pub fn parse(text: Str) -> Design {
   lines = text.trim_prefix("\u{feff}").lines()
   var reader = Reader { has_cases: lines.any(line => begins_case(line)) }
   for index, line in lines {
-    reader.read_line(line) catch e { fail BadLine { number: index + 1, problem: e.text } }
+    reader.read_line(line, index + 1) catch e {
+      fail BadLine { number: index + 1, problem: e.text }
+    }
   }
 
   reader.finish()
@@ -74,8 +80,22 @@ fn Reader.finish(take self) -> Design {
     return Design { ..@design, cases: [@only_case], loadings: [alone(none, 0)] }
   }
 
-  loadings = @cases.values.map((name, index) => alone(name, index))
+  loadings = @named_loadings()
   Design { ..@design, loadings }
+}
+
+fn Reader.named_loadings(self) -> List<Loading> {
+  if @combinations.values.is_empty() {
+    return @cases.values.map((name, case) => alone(name, case.index))
+  }
+
+  for name, case in @cases.values {
+    if not case.is_combined {
+      fail BadLine { number: case.line_number, problem: "no combination names the case {name}" }
+    }
+  }
+
+  @combinations.values.map((name, factors) => Loading { name, factors })
 }
 
 fn alone(take name: Text?, case: Size) -> Loading {
@@ -87,7 +107,7 @@ fn is_rare_line_break(char: Char) -> Bool {
   char is '\r' | '\u{b}' | '\u{c}' | '\u{85}' | '\u{2028}' | '\u{2029}'
 }
 
-fn Reader.read_line(edit self, line: Str) {
+fn Reader.read_line(edit self, line: Str, line_number: Int) {
   if unicode.trim(line).chars.any(char => is_rare_line_break(char)) {
     fail Problem { text: "there's a line break here that isn't LF or CR LF" }
   }
@@ -138,7 +158,7 @@ fn Reader.read_line(edit self, line: Str) {
       case.joint_loads.push(load)
     }
     (:case, [name]) => {
-      @cases.define(name, @design.cases.size)
+      @cases.define(name, CaseLine { index: @design.cases.size, line_number })
       @design.cases.push(LoadCase {})
     }
     (:line, [name, word, amount]) => {
@@ -153,6 +173,7 @@ fn Reader.read_line(edit self, line: Str) {
 
       @last_case().weights.push(weight)
     }
+    (:combination, [name, _, _, ..]) if words.size % 2 == 0 => @add_combination(name, words[2..])
     else => fail Problem { text: "expected {keyword.form}" }
   }
 }
@@ -160,7 +181,7 @@ fn Reader.read_line(edit self, line: Str) {
 // A design without load cases has to get the same answer as before there were any, to the byte.
 fn Reader.keywords(self) -> Str {
   if not @has_cases { return "material, section, joint, beam, support or load" }
-  "material, section, joint, beam, support, load, case, line or weight"
+  "material, section, joint, beam, support, load, case, line, weight or combination"
 }
 
 fn Reader.last_case(edit self) -> edit LoadCase fails Problem {
@@ -179,6 +200,17 @@ fn Reader.add_beam(edit self, take beam: Beam) {
 
   @beams.define(beam.name, @design.beams.size)
   @design.beams.push(beam)
+}
+
+fn Reader.add_combination(edit self, name: Str, terms: [Str]) {
+  var factors = Map<Size, F64>()
+  for term in terms.chunks(2) {
+    (factor, case) = (number(term[0]), look_up(@cases, term[1]))
+    factors.get_or_insert(case.index, 0.0) += factor
+    @cases.values[term[1]] = CaseLine { ..case, is_combined: true }
+  }
+
+  @combinations.define(name, factors)
 }
 
 fn number(word: Str) -> F64 {

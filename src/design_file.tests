@@ -112,7 +112,7 @@ test "each mistake in a load case is named, with its line" {
     == "5: there's no case above this line"
   expect problem_with("load A z 1\n# case dead\njoint case 1 1 1") == "nothing"
   expect problem_with("bolt A\ncase dead")
-    == "5: expected material, section, joint, beam, support, load, case, line or weight"
+    == "5: expected material, section, joint, beam, support, load, case, line, weight or combination"
 }
 
 const beam_line = "beam b A Brücke oak post\n"
@@ -136,4 +136,35 @@ test "each mistake in a line load or a weight is named, with its line" {
   )
 
   expect problem_with("{beam_line}case dead\n{line}") == "7: {problem}"
+}
+
+test "the combinations are the loadings, and take whole load cases" {
+  design = parse("""
+    {opening}case 1
+    load A z 1
+    case wind
+    combination wind 2 1 -1 wind 0.5 1 -0.5 wind
+    load A y 4
+    combination calm 0 wind
+    """)
+  expect design.loadings.filter_map(loading => loading.name) == ["wind", "calm"]
+  expect joint_loads(design)[0] == [0.0, -6.0, 2.5, 0.0, 0.0, 0.0]
+}
+
+test "each mistake in a combination is named, with its line" {
+  form = "6: expected combination NAME FACTOR CASE [FACTOR CASE]..."
+  (lines, problem) = each(
+    ("combination c", form),
+    ("combination c 1", form),
+    ("combination c 1 dead 2", form),
+    ("combination c dead 1", "6: dead isn't a number"),
+    ("combination c 1 dead 1 wind\ncase wind", "6: no case named wind is defined above this line"),
+    ("combination c 1 dead\ncombination d 1 c", "7: no case named c is defined above this line"),
+    ("combination c 1 dead\ncombination c 2 dead", "7: there's already a combination named c"),
+    ("case wind\ncombination c 1 wind", "5: no combination names the case dead"),
+    ("combination c 1 dead\ncase wind\ncase snow", "7: no combination names the case wind"),
+    ("case wind\ncombination c 1 dead\ncombination d 0 wind", "nothing"),
+  )
+
+  expect problem_with("case dead\n{lines}") == problem
 }

@@ -745,3 +745,97 @@ test "moments in two load cases don't cancel on a joint that has no angle" with 
       == stopped(1, ["keeping 0 of 3 blocks, and starting at block 1", loose_hook])
   })
 }
+
+test "a load case that's only part of a loading may overflow, or move too far" with scenarios {
+  huge = "case huge\nload J1 z -1e308\nload J1 z -1e308\nline B1 y 1e308\nweight glulam 1e308\n"
+  terms = each("0 huge", "1e-320 huge", "1 huge -1 huge", "1 down 1 up")
+  cases = "{huge}case down\nload J1 z -2000\ncase up\nload J1 z 2000\n"
+  with_design("{stub()}{cases}combination c {terms}\ncombination d 0 huge 0 down 0 up", () => {
+    expect run_command("design work").exit_code == 0
+  })
+}
+
+test "a moment on a joint that has no angle counts even with a factor of zero" with scenarios {
+  with_design(
+    "{girder(2)}support J0 x y z rx ry rz\n{hook}case a\nload hook ry 1\ncombination c 0 a",
+    () => {
+      expect run_command("design work")
+        == stopped(1, ["keeping 0 of 1 block, and starting at block 1", loose_hook])
+    },
+  )
+}
+
+// Under `ultimate`, the plank tilts by 0.091 and its tip turns by 121 mrad.
+test "the first combination that moves a plank too far is named" with scenarios {
+  design = """
+    material GL24h 11500 650
+    section plank rectangle 200 60
+    joint A 0 0 0
+    joint B 2 0 0
+    beam plank A B GL24h plank
+    support A x y z rx ry rz
+    case crowd
+    line plank z -2.5
+    combination service 1 crowd
+    combination ultimate 1.5 crowd
+    combination extreme 3 crowd
+    """
+  with_design(design, () => {
+    expect run_command("design work") == stopped(1, [
+      "keeping 0 of 1 block, and starting at block 1",
+      "loading ultimate: {moved_too_far("joint B turns most")}",
+    ])
+  })
+}
+
+const two_spans = """
+  material GL24h 11500 650
+  section girder rectangle 200 600
+  joint A 0 0 0
+  joint B 8 0 0
+  joint C 14 0 0
+  beam left A B GL24h girder
+  beam right B C GL24h girder
+  support A x y z rx
+  support B y z
+  support C y z
+
+  """
+
+const crowds = """
+  case dead
+  weight GL24h 4.2
+  line left z -0.7
+  line right z -0.7
+  case crowd1
+  line left z -4.8
+  case crowd2
+  line right z -4.8
+
+  """
+
+const cross_beam = """
+  material GL24h 11500 650
+  section cross rectangle 160 280
+  joint A 0 0 0
+  joint B 0 2.4 0
+  beam cross A B GL24h cross
+  support A x y z ry
+  support B x z
+
+  """
+
+test "no load gets lost" with scenarios {
+  (design, mistake) = each(
+    (
+      "{two_spans}{crowds}combination first 1.35 dead 1.5 crowd1",
+      "line 17: no combination names the case crowd2",
+    ),
+    (
+      "{cross_beam}load B y 2\ncase deck\nline cross z -15",
+      "line 8: there's no case above this line",
+    ),
+  )
+
+  with_design(design, () => expect run_command("design work") == stopped(2, [mistake]))
+}
