@@ -1,8 +1,10 @@
 // The results as tables of text, in the order of the design file.
 import unicode
-import ./beams { Forces }
+import ./beams { Force, Forces }
 import ./design { Design, Direction }
+import ./envelope
 import ./equations { Equations }
+import ./figures { printed }
 import ./results { Results }
 
 // `all` has the results of each loading.
@@ -19,6 +21,7 @@ pub fn text(equations: Equations, all: [Results]) -> Text {
     parts.push(reactions(design, results))
   }
 
+  if design.has_cases() { parts.push(envelope_table(design, all)) }
   parts.join("\n")
 }
 
@@ -84,7 +87,7 @@ fn beam_table(
   var rows = List<List<Text>>()
   for index, forces in results.forces {
     var row: List<Text> = [design.beams[index].name]
-    for value in values(forces) { row.push(figure(value)) }
+    for value in values(forces) { row.push(printed(value)) }
     rows.push(row)
   }
 
@@ -103,18 +106,33 @@ fn reactions(design: Design, results: Results) -> Text {
   titled_table("Reactions (kN, kNm)", "joint x y z rx ry rz", rows)
 }
 
+fn envelope_table(design: Design, all: [Results]) -> Text {
+  names = design.loadings.filter_map(loading => loading.name)
+  var rows = List<List<Text>>()
+  for index, beam in design.beams {
+    for force in Force.all {
+      found = envelope.of(all.map(results => results.forces[index].range(force)))
+      rows.push([
+        beam.name,
+        force.label,
+        printed(found.least.value),
+        names[found.least.loading],
+        printed(found.greatest.value),
+        names[found.greatest.loading],
+      ])
+    }
+  }
+
+  titled_table("Envelope (kN, kNm)", "beam force least from greatest from", rows)
+}
+
 fn joint_row(name: Str, value: fn(Direction) -> F64?) -> List<Text> {
   var row: List<Text> = [name]
   for direction in Direction.all {
-    row.push(value(direction).map(it => figure(it)) else no_figure)
+    row.push(value(direction).map(it => printed(it)) else no_figure)
   }
 
   row
-}
-
-fn figure(value: F64) -> Text {
-  text = value.to_fixed(3)
-  if text == "-0.000" { "0.000" } else { text }
 }
 
 fn titled_table(title: Str, headings: Str, take rows: List<List<Text>>) -> Text {
