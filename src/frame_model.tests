@@ -17,6 +17,8 @@ pub data Member {
   shear: F64,
   profile: Profile,
   is_pinned: Bool,
+  line: [F64; 3] = [0.0; 3],
+  weight: F64 = 0.0,
 }
 
 pub data Frame { nodes: List<Node>, members: List<Member> }
@@ -31,13 +33,33 @@ const directions = ["x", "y", "z", "rx", "ry", "rz"]
 // One of the design's kN or kNm, in N or Nmm.
 const force_units = [1e3, 1e3, 1e3, 1e6, 1e6, 1e6]
 
-pub fn Frame.design(self) -> Text {
+// The design of a frame whose loads are all on its nodes.
+pub fn Frame.design(self) -> Text { @structure() + @load_lines() }
+
+pub fn Frame.load_lines(self) -> Text {
+  var text = ""
+  for n, node in @nodes {
+    for at, load in node.load {
+      if load != 0.0 { text.add("load J{n} {directions[at]} {load}\n") }
+    }
+  }
+
+  for n, member in @members {
+    if member.weight != 0.0 { text.add("weight M{n} {member.weight}\n") }
+    for at, load in member.line {
+      if load != 0.0 { text.add("line B{n} {directions[at]} {load}\n") }
+    }
+  }
+
+  text
+}
+
+pub fn Frame.structure(self) -> Text {
   var text = ""
   for n, node in @nodes {
     text.add("joint J{n} {node.place[0]} {node.place[1]} {node.place[2]}\n")
     for at, direction in directions {
       if node.is_held[at] { text.add("support J{n} {direction}\n") }
-      if node.load[at] != 0.0 { text.add("load J{n} {direction} {node.load[at]}\n") }
     }
   }
 
@@ -87,8 +109,11 @@ pub fn Frame.excess(self) -> Excess {
 
 pub fn largest(values: [F64]) -> F64 { values.max() else panic("there are some") }
 
+// A design that has load cases gets the wide table of beam forces.
+pub type Layout = narrow | wide
+
 // The rows of the report's three tables, one after another. The frame has to be stable.
-pub fn Frame.report(self) -> List<Row> {
+pub fn Frame.report(self, layout: Layout = :narrow) -> List<Row> {
   (stiffness, loads) = (@stiffness(), @loads())
   movements = @movements(stiffness)
   var rows = List<Row>()
@@ -103,7 +128,7 @@ pub fn Frame.report(self) -> List<Row> {
   }
 
   for n, member in @members {
-    rows.push(Row { name: "B{n}", figures: @member_forces(member, movements) })
+    rows.push(Row { name: "B{n}", figures: @cantilever(member, movements).figures(layout) })
   }
 
   for n, node in @nodes {
@@ -120,8 +145,53 @@ pub fn Frame.report(self) -> List<Row> {
   rows
 }
 
+// The least and the greatest of N, Vy, Vz, T, My and Mz, for each member in turn.
+pub fn Frame.ranges(self) -> List<(F64, F64)> {
+  movements = @movements(@stiffness())
+  @members.flat_map(member => {
+    cantilever = @cantilever(member, movements)
+    List.filled_by(6, force => cantilever.range(force))
+  })
+}
+
+// A member hands its whole load to its start, as a cantilever would. Then its end is forced back.
 fn Frame.loads(self) -> List<F64> {
-  List.filled_by(6 * @nodes.size, at => @nodes[at / 6].load[at % 6] * force_units[at % 6])
+  var loads =
+    List.filled_by(6 * @nodes.size, at => @nodes[at / 6].load[at % 6] * force_units[at % 6])
+  for member in @members {
+    (span, total) = (@span(member), member.load().map(part => part * @length(member)))
+    for k in 0..3 {
+      (next, last) = ((k + 1) % 3, (k + 2) % 3)
+      loads[6 * member.start + k] += total[k]
+      loads[6 * member.start + 3 + k] += (span[next] * total[last] - span[last] * total[next]) / 2.0
+    }
+
+    (deformation, holding) = (@deformation(member), @holding_forces(member))
+    for i, position in member.positions() {
+      for k in 0..6 { loads[position] -= deformation[k][i] * holding[k] }
+    }
+  }
+
+  loads
+}
+
+// In N/mm, along the design's axes.
+fn Member.load(self) -> List<F64> {
+  [@line[0], @line[1], @line[2] - @weight * 1e-6 * @properties().area]
+}
+
+fn Frame.own_load(self, member: Member) -> List<F64> {
+  @axes(member).map(axis => math.dot(axis, member.load()))
+}
+
+// The forces on a member's end that keep its load from moving that end.
+fn Frame.holding_forces(self, member: Member) -> List<F64> {
+  (load, length) = (@own_load(member), @length(member))
+  if member.is_pinned {
+    return load.map(part => -part * length / 2.0) + [0.0, 0.0, 0.0]
+  }
+
+  solved(member.deflections(length), member.sag(length, load).map(it => [-it])).map(row => row[0])
 }
 
 // Six for each node, in millimeters and radians.
@@ -154,21 +224,50 @@ fn Frame.stiffness(self) -> Matrix {
   total
 }
 
-// N, Vy, Vz, T, My1, My2, Mz1 and Mz2, by statics from the forces on the member's end.
-fn Frame.member_forces(self, member: Member, movements: [F64]) -> List<F64?> {
+// A member with its load, and the forces on its end, in its own axes.
+type Cantilever { length: F64, load: List<F64>, tip: List<F64> }
+
+fn Frame.cantilever(self, member: Member, movements: [F64]) -> Cantilever {
   ends = member.positions().map(at => movements[at])
-  tip = @tip_forces(member).map(row => math.dot(row, ends))
-  length = @length(member)
+  var tip = @holding_forces(member)
+  for k, row in @tip_forces(member) { tip[k] += math.dot(row, ends) }
+  Cantilever { length: @length(member), load: @own_load(member), tip }
+}
+
+// N, Vy, Vz, T, My and Mz at this share of the way along, by statics of the part beyond.
+fn Cantilever.forces(self, share: F64) -> [F64; 6] {
+  rest = (1.0 - share) * @length
   [
-    tip[0] / 1e3,
-    -tip[1] / 1e3,
-    -tip[2] / 1e3,
-    tip[3] / 1e6,
-    (tip[2] * length - tip[4]) / 1e6,
-    -tip[4] / 1e6,
-    (tip[1] * length + tip[5]) / 1e6,
-    tip[5] / 1e6,
+    (@tip[0] + @load[0] * rest) / 1e3,
+    -(@tip[1] + @load[1] * rest) / 1e3,
+    -(@tip[2] + @load[2] * rest) / 1e3,
+    @tip[3] / 1e6,
+    (@tip[2] * rest - @tip[4] + @load[2] * rest * rest / 2.0) / 1e6,
+    (@tip[1] * rest + @tip[5] + @load[1] * rest * rest / 2.0) / 1e6,
   ]
+}
+
+fn Cantilever.figures(self, layout: Layout) -> List<F64?> {
+  (a, b) = (@forces(0.0), @forces(1.0))
+  if layout is :narrow { return [a[0], a[1], a[2], a[3], a[4], b[4], a[5], b[5]] }
+
+  sizes = [@range(4), @range(5)].map(((least, greatest)) => max(-least, greatest))
+  [a[0], b[0], a[1], b[1], a[2], b[2], a[3], a[4], b[4], a[5], b[5], sizes[0], sizes[1]]
+}
+
+fn Cantilever.range(self, force: Int) -> (F64, F64) {
+  (-highest(share => -@forces(share)[force]), highest(share => @forces(share)[force]))
+}
+
+// Tries points from 0 to 1, and then ever closer ones around the best.
+fn highest(value: fn(F64) -> F64) -> F64 {
+  var best = 0.5
+  for reach in [0.5, 0.05, 0.005, 5e-4, 5e-5, 5e-6] {
+    points = List.filled_by(21, n => (best + reach * F64(n - 10) / 10.0).clamp(0.0, 1.0))
+    best = points.max_by(point => value(point)) else panic("there are some")
+  }
+
+  value(best)
 }
 
 fn Member.positions(self) -> List<Int> {
@@ -231,8 +330,9 @@ fn Frame.tip_forces(self, member: Member) -> Matrix {
   forces
 }
 
-// The textbook's movements of a cantilever's tip, under each unit force and moment there.
-fn Member.deflections(self, length: F64) -> Matrix {
+type Properties { area: F64, shear_factor: F64, inertia_y: F64, inertia_z: F64, torsion: F64 }
+
+fn Member.properties(self) -> Properties {
   (area, shear_factor, inertia_y, inertia_z, torsion) = match @profile {
     :rectangle(b, h) =>
       (b * h, 1.2, b * h.powi(3) / 12.0, h * b.powi(3) / 12.0, roark(max(b, h), min(b, h)))
@@ -242,6 +342,26 @@ fn Member.deflections(self, length: F64) -> Matrix {
     }
   }
 
+  Properties { area, shear_factor, inertia_y, inertia_z, torsion }
+}
+
+// The textbook's movements of a cantilever's tip, under an even load.
+fn Member.sag(self, length: F64, load: [F64]) -> List<F64> {
+  Properties { area, shear_factor, inertia_y, inertia_z, .. } = @properties()
+  sliding = shear_factor * length * length / (2.0 * @shear * area)
+  [
+    load[0] * length * length / (2.0 * @elastic * area),
+    load[1] * (length.powi(4) / (8.0 * @elastic * inertia_z) + sliding),
+    load[2] * (length.powi(4) / (8.0 * @elastic * inertia_y) + sliding),
+    0.0,
+    -load[2] * length.powi(3) / (6.0 * @elastic * inertia_y),
+    load[1] * length.powi(3) / (6.0 * @elastic * inertia_z),
+  ]
+}
+
+// The textbook's movements of a cantilever's tip, under each unit force and moment there.
+fn Member.deflections(self, length: F64) -> Matrix {
+  Properties { area, shear_factor, inertia_y, inertia_z, torsion } = @properties()
   var rows = List.filled(6, List.filled(6, 0.0))
   rows[0][0] = length / (@elastic * area)
   rows[3][3] = length / (@shear * torsion)

@@ -6,7 +6,8 @@ import server/scenarios {
   CommandResult, check_concurrent, power_loss, read_file, read_file_bytes, run_command, write_file,
 }
 import ./fingerprints
-import ./frame_model { Frame, Member, Node, largest }
+import ./frame_model { Frame, Member, Node, Row, largest }
+import ./loading_model { Study }
 import ./random_frames { Change }
 import ./records
 import ./samples {
@@ -68,8 +69,11 @@ test "the report has movements, beam forces and reactions" with scenarios {
 // Each figure has to be the model's, to the last digit that's printed.
 fn expect_report_of(frame: Frame, result: CommandResult) {
   expect result.exit_code == 0
-  lines = result.stdout.split_text("\n\n").flat_map(part => copy part.lines()[2..])
-  rows = frame.report()
+  expect_tables(result.stdout.split_text("\n\n").list(), frame.report())
+}
+
+fn expect_tables(tables: [Str], rows: [Row]) {
+  lines = tables.flat_map(part => copy part.lines()[2..])
   expect lines.size == rows.size
   for at, row in rows {
     words = lines[at].words().list()
@@ -1209,4 +1213,68 @@ test "two spans get each combination's worst, and other load cases redo no block
     expect run_command("design work")
       == CommandResult { stdout: uncombined, stderr: "bridge: keeping 1 of 1 block\n" }
   })
+}
+
+fn expect_report_of_study(study: Study, result: CommandResult) {
+  expect result.exit_code == 0
+  parts = result.stdout.split_text("\n\n").list()
+  loadings = study.loadings()
+  expect parts.size == 4 * loadings.size + 1
+  for n, frame in loadings {
+    expect parts[4 * n] == "Loading {study.name_of(n)}"
+    expect_tables(parts[4 * n + 1..4 * n + 4], frame.report(:wide))
+  }
+
+  ranges = loadings.map(frame => frame.ranges())
+  lines = copy parts[parts.size - 1].lines()[2..]
+  expect lines.size == ranges[0].size
+  for at, line in lines {
+    words = line.words().list()
+    expect words.size == 6 and words[0] == "B{at / 6}"
+    expect words[1] == ["N", "Vy", "Vz", "T", "My", "Mz"][at % 6]
+    (some(least), some(greatest)) = (words[2].to_float(), words[4].to_float()) else panic("{line}")
+    expect_greatest(study, ranges.map(it => -it[at].0), -least, from: words[3])
+    expect_greatest(study, ranges.map(it => it[at].1), greatest, from: words[5])
+  }
+}
+
+// No loading goes beyond the figure. The named one reaches it, and no earlier one plainly does.
+fn expect_greatest(study: Study, by_loading: [F64], figure: F64, from: Str) {
+  expect by_loading.all(value => value < figure + 5.01e-4)
+  named = List.filled_by(by_loading.size, n => study.name_of(n)).find_where(name => name == from)
+  expect named is some(n)
+    and by_loading[n] > figure - 5.01e-4
+    and by_loading[..n].all(value => value < figure - 4.99e-4)
+}
+
+type FewNodes = Int where 2 <= it <= 12
+
+test "any loadings get the model's tables and envelope, and redo no block" (
+  seed: Int,
+  nodes: FewNodes,
+) with scenarios {
+  var rng = random.new(seed)
+  frame = random_frames.draw(edit rng, nodes)
+  drawn = random_frames.study(edit rng, frame)
+  factor = largest(drawn.loadings().map(loading => stiffening_for(loading)))
+  study = drawn.stiffened(factor)
+
+  // The first run has no load cases. Its loads may move it too far, but its blocks stay.
+  with_design(frame.stiffened(factor).design(), () => {
+    expect run_command("design work").exit_code is 0 | 1
+    before = read_file_bytes("work")
+    write_file("design", study.design())
+    result = run_command("design work")
+    expect_report_of_study(study, result)
+    expect not result.stderr.contains("starting at") and read_file_bytes("work") == before
+  })
+}
+
+test "an interrupted run with combinations ends with the same bytes" with scenarios {
+  loads = "case own\nweight glulam 5\ncase wind\nline B9 y 1\n"
+  combinations = "combination a 1 own\ncombination b 1 own -2 wind"
+  with_design(
+    "{girder(9)}support J0 x y z rx ry rz\n{loads}{combinations}",
+    () => check_interruptions(),
+  )
 }

@@ -2,6 +2,7 @@
 import math { tau }
 import random { Rng }
 import ./frame_model { Frame, Member, Node }
+import ./loading_model { Study, Term }
 
 // A tree of rigid members grows from a clamp, with braces across it. Three more nodes, at the end
 // of the list, hang on pins alone.
@@ -33,6 +34,46 @@ pub fn draw(edit rng: Rng, rigid_nodes: Int) -> Frame {
 
     frame.nodes.push(node)
     frame.members.push(member(edit rng, parent, n, is_pinned: true))
+  }
+
+  frame
+}
+
+// Up to three load cases on this frame. Half of the time, there are combinations that name them
+// all.
+pub fn study(edit rng: Rng, frame: Frame) -> Study {
+  var cases = List<Frame>(), combinations = List<List<Term>>()
+  for _ in 0..rng.between(1, 3) { cases.push(load_case(edit rng, frame)) }
+  if rng.chance(0.5) { return Study { cases, combinations } }
+
+  for _ in 0..rng.between(1, 4) { combinations.push([term(edit rng, rng.below(cases.size))]) }
+  for case in 0..cases.size {
+    combinations[rng.below(combinations.size)].push(term(edit rng, case))
+  }
+
+  // A repeated combination ties with the first in every figure.
+  if rng.chance(0.3) { combinations.push(copy combinations[0]) }
+  Study { cases, combinations }
+}
+
+fn term(edit rng: Rng, case: Int) -> Term {
+  Term { factor: [1.0, 1.35, 1.5, 0.8, 0.0, -1.0, -0.3][rng.below(7)], case }
+}
+
+// It keeps some of the frame's loads, so there's no moment on a node that has no angle.
+fn load_case(edit rng: Rng, take frame: Frame) -> Frame {
+  (on_nodes, on_members) = ([0.0, 0.5][rng.below(2)], [0.0, 0.2, 0.9][rng.below(3)])
+  for edit node in frame.nodes {
+    for edit amount in node.load {
+      if not rng.chance(on_nodes) { amount = 0.0 }
+    }
+  }
+
+  for edit member in frame.members {
+    if rng.chance(on_members) { member.weight = F64(rng.between(1, 800)) / 10.0 }
+    for edit amount in member.line {
+      if rng.chance(on_members) { amount = load(edit rng) }
+    }
   }
 
   frame
