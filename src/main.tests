@@ -1278,3 +1278,30 @@ test "an interrupted run with combinations ends with the same bytes" with scenar
     () => check_interruptions(),
   )
 }
+
+const footbridge_cases: [u8] = embed "../examples/footbridge-cases.txt"
+
+// The words of the first line that begins with these.
+fn row_of(report: Str, start: [Str]) -> List<Str> {
+  report.lines()
+      .map(line => line.words().list())
+      .first_where(words => words.first_items(start.size) == start)
+    else panic("it's reported")
+}
+
+test "the example with load cases keeps the plain one's blocks, and its cross beams bend"
+    with scenarios {
+  with_design(footbridge.utf8_lossy(), () => {
+    expect run_command("design work").exit_code == 0
+    write_file("design", footbridge_cases)
+    result = run_command("design work")
+    expect result.exit_code == 0 and result.stderr == "bridge: keeping 3 of 3 blocks\n"
+
+    // In `service` it carries 15.19 kN/m over 2.4 m, and the chords hardly hold its ends.
+    expect row_of(result.stdout, ["cross3"])[12].to_float() is some(it) and it.is_near(10.94, 0.1)
+
+    // The half crowd turns the shear around in the panel before midspan, so its rod is pushed.
+    rod = row_of(result.stdout, ["L-rod3", "N"])
+    expect rod[2].starts_with("-") and rod[3] == "half" and rod[5] == "full"
+  })
+}
