@@ -56,6 +56,7 @@ pub fn find<E>(equations: Equations, factored: fn(Int) -> Block fails E) -> List
       and every results in result { check_balance(equations, results) returned _ }
   }
 
+  // Every loading has its results, and they're all within the limits.
   claim if succeeds { result.size == equations.design.loadings.size }
   claim if succeeds {
     every results in result { results.is_within_limits(equations.design) }
