@@ -32,7 +32,7 @@
 
 - For now, buckling doesn't count as unstable. A load acts at a joint, or evenly along a whole beam.
 - A combination adds up loads, and not results. The factors of a load case that it names twice are
-  added first. So a load case that would overflow or move too far by itself does no harm.
+  added first, and each amount is multiplied by its factor before it's added to the others.
 - A load case and a combination may have the same name. A combination can't name another one. A load
   below a `combination` line still belongs to the last `case`, and counts in that combination.
 - A `weight` goes by the material's name, so another material with the same moduli doesn't get it.

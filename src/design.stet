@@ -42,7 +42,7 @@ pub data Beam {
   material: Material,
   material_number: Size,  // tells apart materials that have the same moduli
   section: Section,
-  is_pinned: Bool,  // A beam that's pinned at both ends only pulls or pushes.
+  is_pinned: Bool,  // A beam that's pinned at both ends passes no moment to its joints.
 }
 
 // Values at a beam's ends come in twelves: six for its start, and six for its end.

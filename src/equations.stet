@@ -70,10 +70,8 @@ fn find_moments(design: Design) -> Set<Unknown> {
     var sums = Map<Unknown, F64>()
     for load in case.joint_loads {
       if not load.direction.is_rotation { continue }
-      sums.get_or_insert(
-        Unknown { joint: load.joint, direction: load.direction },
-        0.0,
-      ) += load.amount
+      place = Unknown { joint: load.joint, direction: load.direction }
+      sums.get_or_insert(place, 0.0) += load.amount
     }
 
     for place, sum in sums {
