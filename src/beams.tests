@@ -1,4 +1,3 @@
-import arrays
 import ./design_file
 
 // A beam from the origin to `end`, with E = 1e7 kN/m², G = 5e5 kN/m² and a section of 0.1 × 0.3 m.
@@ -147,7 +146,7 @@ test "a pinned beam is a simple span, however its joints turn" {
 
 test "a moment's range is that of its parabola, between the ends" (turns: [i8; 2], load: i8) {
   design = one_beam("2 0 0")
-  turn = arrays.map(turns, it => F64(it) * 1e-4)
+  turn = turns.map(it => F64(it) * 1e-4)
   movement = end_values(zero, [0.0, turn[0], 0.0], zero, [0.0, turn[1], 0.0])
   found = forces(design, design.beams[0], movement, [0.0, 0.0, F64(load)])
   (start, end) = (found.upright.start_moment, found.upright.end_moment)
