@@ -2,10 +2,10 @@
 
 ## Open questions about the spec
 
-- **Does "today's answer" (rule 11) include the count of blocks?** It's taken not to, in one case. A
-  moment on a joint that has no angle used to get an equation, which spoiled blocks, against rule 10.
-  Now it gets none, in any design. The verdict is the same, but the blocks that a run says it keeps,
-  and so whether `--max-blocks` pauses it first, can differ.
+- **Should `--case` show figures that rules 5 and 8 forbid?** Its ticket says that any load case can be
+  shown, but doesn't lift those rules, so they're kept. If a loading fails, the run ends as it would
+  without the option, even if the load case has no part in that loading. And a load case that fails the
+  same checks by itself isn't shown, even if every combination passes.
 
 ## Rules that must always hold
 
@@ -20,13 +20,16 @@
 6. The movements and forces that are reported are those of the design as it's written now.
 7. A file that isn't a work file is never overwritten.
 8. No report is printed in which a beam tilts by more than 0.1, or a joint turns by more than
-   100 mrad about x, y or z, in any loading.
+   100 mrad about x, y or z, in any loading, or in the load case that `--case` shows.
 9. No force at any point of any beam, in any loading, lies outside the envelope by more than
    rounding, and each of its figures is reached in the loading that it names.
 10. One factorization serves every loading. Changing loads, weights, load cases or combinations redoes
-    no block.
-11. A design with no `case`, `line`, `weight` or `combination` gets the answer that it got before
-    those lines existed, byte for byte.
+    no block, and nor does adding, changing or dropping `--case`.
+11. A design with no `case`, `line`, `weight` or `combination` gets the standard output and the exit
+    code that it got before those lines existed, byte for byte. This doesn't cover the counts of
+    blocks, a pause that they decide, or the wording on standard error.
+12. The figures that `--case` shows are those of that load case alone. No other load case and no
+    combination changes them.
 
 ## Other rules
 
@@ -38,8 +41,10 @@
 - A `weight` goes by the material's name, so another material with the same moduli doesn't get it.
 - A load case that no combination names is only reported if the design has no other mistake. A factor
   of zero names it.
-- The message for an unknown keyword lists `case`, `line`, `weight` and `combination` only if the
-  design has a `case`, because of rule 11.
+- The message for an unknown keyword lists all ten keywords, in every design.
+- A mistake in the design's text, or a design with no beams, is reported before a wrong name after
+  `--case`. A design with no `case` line has no load case to show.
+- The word after `--case` is always the name, even if it begins with a dash.
 - A structure also counts as unstable if it resists some movement with less than 1e-12 of its
   joints' own stiffness, since rounding would spoil its figures. A 100 mm wide cantilever of 132 m
   does, if it's made of 0.25 m beams. A mechanism is reported even if no load sets it moving.
