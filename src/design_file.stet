@@ -23,6 +23,8 @@ table Keyword | form: Str {
   combination | "combination NAME FACTOR CASE [FACTOR CASE]..."
 }
 
+const keywords = "material, section, joint, beam, support, load, case, line, weight or combination"
+
 const meters_per_millimeter = 0.001
 const kilopascals_per_megapascal = 1000.0
 
@@ -115,7 +117,7 @@ fn Reader.read_line(edit self, line: Str, line_number: Int) {
   words = words_of(line)
   if words.is_empty() { return }
 
-  keyword = Keyword.from_name(words[0]) else fail Problem { text: "expected {@keywords()}" }
+  keyword = Keyword.from_name(words[0]) else fail Problem { text: "expected {keywords}" }
   match (keyword, words[1..]) {
     (:material, [name, elastic, shear]) => {
       moduli = Material {
@@ -176,12 +178,6 @@ fn Reader.read_line(edit self, line: Str, line_number: Int) {
     (:combination, [name, _, _, ..]) if words.size % 2 == 0 => @add_combination(name, words[2..])
     else => fail Problem { text: "expected {keyword.form}" }
   }
-}
-
-// A design without load cases has to get the same answer as before there were any, to the byte.
-fn Reader.keywords(self) -> Str {
-  if not @has_cases { return "material, section, joint, beam, support or load" }
-  "material, section, joint, beam, support, load, case, line, weight or combination"
 }
 
 fn Reader.last_case(edit self) -> edit LoadCase fails Problem {

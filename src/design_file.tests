@@ -69,7 +69,8 @@ test "no kind of line ending lets a comment hide the next line" {
 }
 
 test "each mistake is named, with its line" {
-  expect problem_with("bolt A") == "5: expected material, section, joint, beam, support or load"
+  expect problem_with("bolt A")
+    == "5: expected material, section, joint, beam, support, load, case, line, weight or combination"
   expect problem_with("joint C 1 2") == "5: expected joint NAME X Y Z"
   expect problem_with("joint C 1 2,5 3") == "5: 2,5 isn't a number"
   expect problem_with("joint C 1 nan 3") == "5: nan isn't a number"

@@ -1305,3 +1305,20 @@ test "the example with load cases keeps the plain one's blocks, and its cross be
     expect rod[2].starts_with("-") and rod[3] == "half" and rod[5] == "full"
   })
 }
+
+const arm = """
+  material timber 11500 650
+  section arm rectangle 100 300
+  joint A 0 0 0
+  joint B 2 0 0
+  beam AB A B timber arm
+  support A x y z rx ry rz
+
+  """
+
+test "a misspelled first case gets all ten keywords" with scenarios {
+  keywords = "material, section, joint, beam, support, load, case, line, weight or combination"
+  with_design("{arm}Case snow\n", () => {
+    expect run_command("design work") == stopped(2, ["line 7: expected {keywords}"])
+  })
+}
