@@ -59,6 +59,7 @@ pub data LineLoad { beam: Size, direction: Direction, amount: F64 } where not di
 pub data Weight { material_number: Size, amount: F64 }
 
 pub data LoadCase {
+  name: Text? = none,
   joint_loads: List<JointLoad> = [],
   line_loads: List<LineLoad> = [],
   weights: List<Weight> = [],
@@ -70,12 +71,27 @@ pub data Loading {
   factors: Map<Size, F64>,  // by index into the design's load cases
 }
 
-// A design that has no `case` line has one load case, and one loading with no name.
+pub fn alone(take name: Text?, case: Size) -> Loading {
+  Loading { name, factors: Map.of_pairs([(case, 1.0)]) }
+}
+
+// A design that has no `case` line has one load case and one loading, and neither has a name.
 pub data Design {
   joints: List<Joint> = [],
   beams: List<Beam> = [],
   cases: List<LoadCase> = [],
   loadings: List<Loading> = [],
+  singled_out: Size? = none,  // an index into the loadings, if only that one is to be reported
 }
 
 pub fn Design.has_cases(self) -> Bool { @loadings[0].name is not none }
+
+// Adds the load case of this name as one more loading, and the only one to report. The others stay,
+// since there mustn't be any figures if one of them moves the structure too far. Returns false if
+// there's no such load case.
+pub fn Design.single_out(edit self, name: [u8]) -> Bool {
+  case = @cases.find_where(it => it.name?.bytes == name) else return false
+  @singled_out = @loadings.size
+  @loadings.push(alone(@cases[case].name, case))
+  true
+}

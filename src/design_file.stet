@@ -3,6 +3,7 @@ import unicode
 import ./beams
 import ./design {
   Beam, Design, Direction, Joint, JointLoad, LineLoad, LoadCase, Loading, Material, Section, Weight,
+  alone,
 }
 import ./sections
 
@@ -100,10 +101,6 @@ fn Reader.named_loadings(self) -> List<Loading> {
   @combinations.values.map((name, factors) => Loading { name, factors })
 }
 
-fn alone(take name: Text?, case: Size) -> Loading {
-  Loading { name, factors: Map.of_pairs([(case, 1.0)]) }
-}
-
 // Editors disagree on whether these end a line, so it's unclear where a comment would end.
 fn is_rare_line_break(char: Char) -> Bool {
   char is '\r' | '\u{b}' | '\u{c}' | '\u{85}' | '\u{2028}' | '\u{2029}'
@@ -161,7 +158,7 @@ fn Reader.read_line(edit self, line: Str, line_number: Int) {
     }
     (:case, [name]) => {
       @cases.define(name, CaseLine { index: @design.cases.size, line_number })
-      @design.cases.push(LoadCase {})
+      @design.cases.push(LoadCase { name })
     }
     (:line, [name, word, amount]) => {
       load = LineLoad { beam: look_up(@beams, name), direction: axis(word), amount: number(amount) }

@@ -1,4 +1,4 @@
-// bridge DESIGN WORK [--max-blocks N]
+// bridge DESIGN WORK [--case NAME] [--max-blocks N]
 import cli
 import io
 import system { Disk }
@@ -67,11 +67,12 @@ claim never uses Stdout except [run, cli.read, cli.report]
 data Options {
   design: cli.File,
   work: cli.File,
-  max_blocks: Size?,  // pause after calculating N blocks
+  case: cli.AnyText?,  // report only this load case, without factors or an envelope
+  max_blocks: Size?,   // pause after calculating N blocks
 }
 
 Options is cli.Cli {
-  design as "DESIGN", work as "WORK", max_blocks as "--max-blocks N"
+  design as "DESIGN", work as "WORK", case as "--case NAME", max_blocks as "--max-blocks N"
 }
 
 // The ways in which a run can end without a report.
@@ -103,7 +104,7 @@ fn run(options: Options) {
   // The blocks' fingerprints are that design's too.
   claim before work_file.open(_, equations) { read_design returned equations }
 
-  equations = read_design(options.design.path())
+  equations = read_design(options.design.path(), options.case?.text())
   text = solve(equations, options) catch failure {
     fail match failure {
       cholesky.WeakPivot(weak) => unstable(
@@ -126,14 +127,18 @@ fn run(options: Options) {
   }
 }
 
-fn read_design(path: Path) -> Equations {
+fn read_design(path: Path, case: Text?) -> Equations {
   text = io.read_text(path) catch e { fail Stop { exit: :bad_design, message: "{e}" } }
-  design = design_file.parse(text) catch e {
+  var design = design_file.parse(text) catch e {
     fail Stop { exit: :bad_design, message: "line {e.number}: {e.problem}" }
   }
 
   if design.beams.is_empty() {
     fail Stop { exit: :bad_design, message: "the design has no beams" }
+  }
+
+  if case is some(name) and not design.single_out(system.raw_name_bytes(name)) {
+    fail Stop { exit: :bad_design, message: "the design has no load case named {name}" }
   }
 
   Equations(design)
@@ -185,7 +190,8 @@ fn rejection(design: Design, rejected: results.Rejected) -> Stop {
   }
 
   name = design.loadings[rejected.loading].name else return stop
-  Stop { ..stop, message: "loading {name}: {stop.message}" }
+  kind = if rejected.loading == design.singled_out { "load case" } else { "loading" }
+  Stop { ..stop, message: "{kind} {name}: {stop.message}" }
 }
 
 fn too_far(design: Design, worst: results.TooFar) -> Stop {

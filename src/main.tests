@@ -1322,3 +1322,262 @@ test "a misspelled first case gets all ten keywords" with scenarios {
     expect run_command("design work") == stopped(2, ["line 7: expected {keywords}"])
   })
 }
+
+const stayed_girder = """
+  material timber 11500 650
+  material steel 210000 81000
+  section girder rectangle 200 400
+  section rod round 20
+  joint A 0 0 0
+  joint B 4 0 0
+  joint C 8 0 0
+  joint D 0 0 3
+  beam AB A B timber girder
+  beam BC B C timber girder
+  beam stay D B steel rod pinned
+  support A x y z rx
+  support C y z
+  support D x y z
+  case dead
+  weight timber 5
+  weight steel 78.5
+  load B z -2
+  case crowd
+  line AB z -6
+  line BC z -6
+  case wind
+  line AB y 0.7
+  line BC y 0.7
+  combination full 1.35 dead 1.5 crowd
+  combination storm 0.8 dead 1.5 wind 0 crowd
+
+  """
+
+test "a load case is shown without its factors, and the option redoes no block" with scenarios {
+  crowd = """
+    Load case crowd
+
+    Movements (mm, mrad)
+    joint       x      y       z     rx      ry     rz
+    A       0.000  0.000   0.000  0.000   2.615  0.000
+    B      -0.139  0.000  -5.234  0.000   0.000  0.000
+    C      -0.139  0.000   0.000  0.000  -2.615  0.000
+    D       0.000  0.000   0.000      -       -      -
+
+    Beam forces (kN, kNm)
+    beam       N1       N2    Vy1    Vy2     Vz1      Vz2      T    My1    My2    Mz1    Mz2    |My|   |Mz|
+    AB    -31.976  -31.976  0.000  0.000  12.009  -11.991  0.000  0.000  0.036  0.000  0.000  12.018  0.000
+    BC      0.000    0.000  0.000  0.000  11.991  -12.009  0.000  0.036  0.000  0.000  0.000  12.018  0.000
+    stay   39.970   39.970  0.000  0.000   0.000    0.000  0.000  0.000  0.000  0.000  0.000   0.000  0.000
+
+    Reactions (kN, kNm)
+    joint        x      y       z     rx  ry  rz
+    A       31.976  0.000  12.009  0.000   -   -
+    C            -  0.000  12.009      -   -   -
+    D      -31.976  0.000  23.982      -   -   -
+
+    """
+  dead = """
+    Load case dead
+
+    Movements (mm, mrad)
+    joint       x      y       z     rx      ry     rz
+    A       0.000  0.000   0.000  0.000   0.304  0.000
+    B      -0.019  0.000  -0.712  0.000   0.000  0.000
+    C      -0.019  0.000   0.000  0.000  -0.304  0.000
+    D       0.000  0.000   0.000      -       -      -
+
+    Beam forces (kN, kNm)
+    beam      N1      N2    Vy1    Vy2    Vz1     Vz2      T    My1    My2    Mz1    Mz2   |My|   |Mz|
+    AB    -4.352  -4.352  0.000  0.000  0.999  -0.601  0.000  0.000  0.796  0.000  0.000  1.248  0.000
+    BC     0.000   0.000  0.000  0.000  0.601  -0.999  0.000  0.796  0.000  0.000  0.000  1.248  0.000
+    stay   5.476   5.402  0.000  0.000  0.049  -0.049  0.000  0.000  0.000  0.000  0.000  0.062  0.000
+
+    Reactions (kN, kNm)
+    joint       x      y      z     rx  ry  rz
+    A       4.352  0.000  0.999  0.000   -   -
+    C           -  0.000  0.999      -   -   -
+    D      -4.352  0.000  3.325      -   -   -
+
+    """
+  whole = """
+    Loading full
+
+    Movements (mm, mrad)
+    joint       x      y       z     rx      ry     rz
+    A       0.000  0.000   0.000  0.000   4.332  0.000
+    B      -0.234  0.000  -8.813  0.000   0.000  0.000
+    C      -0.234  0.000   0.000  0.000  -4.332  0.000
+    D       0.000  0.000   0.000      -       -      -
+
+    Beam forces (kN, kNm)
+    beam       N1       N2    Vy1    Vy2     Vz1      Vz2      T    My1    My2    Mz1    Mz2    |My|   |Mz|
+    AB    -53.838  -53.838  0.000  0.000  19.362  -18.798  0.000  0.000  1.129  0.000  0.000  19.649  0.000
+    BC      0.000    0.000  0.000  0.000  18.798  -19.362  0.000  1.129  0.000  0.000  0.000  19.649  0.000
+    stay   67.348   67.248  0.000  0.000   0.067   -0.067  0.000  0.000  0.000  0.000  0.000   0.083  0.000
+
+    Reactions (kN, kNm)
+    joint        x      y       z     rx  ry  rz
+    A       53.838  0.000  19.362  0.000   -   -
+    C            -  0.000  19.362      -   -   -
+    D      -53.838  0.000  40.462      -   -   -
+
+    Loading storm
+
+    Movements (mm, mrad)
+    joint       x       y       z     rx      ry      rz
+    A       0.000   0.000   0.000  0.000   0.243   7.304
+    B      -0.015  18.455  -0.570  0.000   0.000   0.000
+    C      -0.015   0.000   0.000  0.000  -0.243  -7.304
+    D       0.000   0.000   0.000      -       -       -
+
+    Beam forces (kN, kNm)
+    beam      N1      N2     Vy1    Vy2    Vz1     Vz2      T    My1    My2     Mz1     Mz2   |My|   |Mz|
+    AB    -3.481  -3.481  -4.200  0.000  0.799  -0.481  0.000  0.000  0.637   0.000  -8.400  0.998  8.400
+    BC     0.000   0.000   0.000  4.200  0.481  -0.799  0.000  0.637  0.000  -8.400   0.000  0.998  8.400
+    stay   4.381   4.322   0.000  0.000  0.039  -0.039  0.000  0.000  0.000   0.000   0.000  0.049  0.000
+
+    Reactions (kN, kNm)
+    joint       x       y      z     rx  ry  rz
+    A       3.481  -4.200  0.799  0.000   -   -
+    C           -  -4.200  0.799      -   -   -
+    D      -3.481   0.000  2.660      -   -   -
+
+    Envelope (kN, kNm)
+    beam  force    least   from  greatest   from
+    AB        N  -53.838   full    -3.481  storm
+    AB       Vy   -4.200  storm     0.000   full
+    AB       Vz  -18.798   full    19.362   full
+    AB        T    0.000   full     0.000   full
+    AB       My    0.000   full    19.649   full
+    AB       Mz   -8.400  storm     0.000   full
+    BC        N    0.000   full     0.000   full
+    BC       Vy    0.000   full     4.200  storm
+    BC       Vz  -19.362   full    18.798   full
+    BC        T    0.000   full     0.000   full
+    BC       My    0.000   full    19.649   full
+    BC       Mz   -8.400  storm     0.000   full
+    stay      N    4.322  storm    67.348   full
+    stay     Vy    0.000   full     0.000   full
+    stay     Vz   -0.067   full     0.067   full
+    stay      T    0.000   full     0.000   full
+    stay     My    0.000   full     0.083   full
+    stay     Mz    0.000   full     0.000   full
+
+    """
+  with_design(stayed_girder, () => {
+    first = run_command("design work --case crowd")
+    expect first.exit_code == 0 and first.stdout == crowd
+
+    before = read_file_bytes("work")
+    for (option, stdout) in [(" --case dead", dead), ("", whole), (" --case crowd", crowd)] {
+      expect run_command("design work{option} --max-blocks 0")
+        == CommandResult { stdout, stderr: "bridge: keeping 1 of 1 block\n" }
+      expect read_file_bytes("work") == before
+    }
+  })
+}
+
+fn expect_case(design: Str, name: Str, expected: Str) {
+  with_design(design, () => {
+    result = run_command("design work --case {name}")
+    expect result.exit_code == 0 and result.stdout == expected
+  })
+}
+
+const snowy_arm = """
+  {arm}case snow
+  line AB z -2
+  case parked
+  load B z -3
+  load B x 4
+  combination snow 1.5 snow 0 parked
+  """
+
+test "the name means the load case, and not a combination that shares it" with scenarios {
+  expected = """
+    Load case snow
+
+    Movements (mm, mrad)
+    joint      x      y       z     rx     ry     rz
+    A      0.000  0.000   0.000  0.000  0.000  0.000
+    B      0.000  0.000  -1.792  0.000  1.031  0.000
+
+    Beam forces (kN, kNm)
+    beam     N1     N2    Vy1    Vy2    Vz1    Vz2      T     My1    My2    Mz1    Mz2   |My|   |Mz|
+    AB    0.000  0.000  0.000  0.000  4.000  0.000  0.000  -4.000  0.000  0.000  0.000  4.000  0.000
+
+    Reactions (kN, kNm)
+    joint      x      y      z     rx      ry     rz
+    A      0.000  0.000  4.000  0.000  -4.000  0.000
+
+    """
+  expect_case(snowy_arm, "snow", expected)
+}
+
+test "a load case whose factor is zero is shown in full" with scenarios {
+  expected = """
+    Load case parked
+
+    Movements (mm, mrad)
+    joint      x      y       z     rx     ry     rz
+    A      0.000  0.000   0.000  0.000  0.000  0.000
+    B      0.023  0.000  -3.461  0.000  2.319  0.000
+
+    Beam forces (kN, kNm)
+    beam     N1     N2    Vy1    Vy2    Vz1    Vz2      T     My1    My2    Mz1    Mz2   |My|   |Mz|
+    AB    4.000  4.000  0.000  0.000  3.000  3.000  0.000  -6.000  0.000  0.000  0.000  6.000  0.000
+
+    Reactions (kN, kNm)
+    joint       x      y      z     rx      ry     rz
+    A      -4.000  0.000  3.000  0.000  -6.000  0.000
+
+    """
+  expect_case(snowy_arm, "parked", expected)
+}
+
+test "an empty load case shows zeros" with scenarios {
+  expected = """
+    Load case spare
+
+    Movements (mm, mrad)
+    joint      x      y      z     rx     ry     rz
+    A      0.000  0.000  0.000  0.000  0.000  0.000
+    B      0.000  0.000  0.000  0.000  0.000  0.000
+
+    Beam forces (kN, kNm)
+    beam     N1     N2    Vy1    Vy2    Vz1    Vz2      T    My1    My2    Mz1    Mz2   |My|   |Mz|
+    AB    0.000  0.000  0.000  0.000  0.000  0.000  0.000  0.000  0.000  0.000  0.000  0.000  0.000
+
+    Reactions (kN, kNm)
+    joint      x      y      z     rx     ry     rz
+    A      0.000  0.000  0.000  0.000  0.000  0.000
+
+    """
+  expect_case("{arm}case spare\ncase walker\nload B z -1\n", "spare", expected)
+}
+
+test "a name that's no load case's is refused, and no work file is made or changed" with scenarios {
+  (design, name) = each((stayed_girder, "storm"), (stayed_girder, "Crowd"), (arm, "crowd"))
+  with_design(cantilever(1), () => {
+    if each(false, true) { expect run_command("design work").exit_code == 0 }
+    before = read_file_bytes("work")
+    write_file("design", design)
+    expect run_command("design work --case {name}")
+      == stopped(2, ["the design has no load case named {name}"])
+    expect read_file_bytes("work") == before
+  })
+}
+
+test "a mistake in the design comes before a wrong name, and a right one doesn't hide it"
+    with scenarios {
+  (design, mistake) = each(
+    ("{arm}case a\nload B z", "line 8: expected load JOINT DIRECTION AMOUNT"),
+    ("{arm}case a\ncase b\ncombination c 1 a", "line 8: no combination names the case b"),
+    ("case a", "the design has no beams"),
+  )
+
+  with_design(design, () => {
+    expect run_command("design work --case {each("a", "absent")}") == stopped(2, [mistake])
+  })
+}

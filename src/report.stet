@@ -10,10 +10,13 @@ import ./results { Results }
 // `all` has the results of each loading.
 pub fn text(equations: Equations, all: [Results]) -> Text {
   design = equations.design
+  is_whole = design.singled_out is none
+  kind = if is_whole { "Loading" } else { "Load case" }
   var parts = List<Text>()
   for index, results in all {
+    if not is_whole and index != design.singled_out { continue }
     name = design.loadings[index].name
-    if name is some(it) { parts.push(heading("Loading {it}")) }
+    if name is some(it) { parts.push(heading("{kind} {it}")) }
     parts.push(movements(equations, results))
     parts.push(
       if name is none { short_forces(design, results) } else { full_forces(design, results) }
@@ -21,7 +24,7 @@ pub fn text(equations: Equations, all: [Results]) -> Text {
     parts.push(reactions(design, results))
   }
 
-  if design.has_cases() { parts.push(envelope_table(design, all)) }
+  if is_whole and design.has_cases() { parts.push(envelope_table(design, all)) }
   parts.join("\n")
 }
 

@@ -23,6 +23,7 @@ expect_text err 'no such file or folder'
 
 expect_exit 0 "$PROGRAM" --help
 expect_text out usage
+expect_text out '--case NAME'
 
 cat > design <<'END'
 material oak 11000 690
@@ -52,3 +53,21 @@ expect_text err "/dev/null: this isn't a work file"
 
 expect_exit 3 sh -c '"$PROGRAM" design work > /dev/full'
 expect_text err 'the report is incomplete'
+
+# Takes a load case's name, and that name as it's printed.
+expect_shown() {
+  sed "s/^load/case $1\nload/" design > named
+  expect_exit 0 "$PROGRAM" --case "$1" named work --max-blocks 0
+  expect_text out "Load case $2"
+  expect_text out 'head   0.000  0.000  -1.000'
+}
+
+# Any load case can be named. The last name is one of the unprintable characters that stand for an
+# argument's stray bytes.
+for name in -y --help Föhn; do expect_shown "$name" "$name"; done
+expect_shown "$(printf '\364\217\273\277')" '�'
+
+# A design with no `case` line has no load case, not even one with an empty name.
+expect_exit 2 "$PROGRAM" design unmade --case ''
+expect_text err 'no load case'
+test ! -e unmade
