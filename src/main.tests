@@ -1581,3 +1581,83 @@ test "a mistake in the design comes before a wrong name, and a right one doesn't
     expect run_command("design work --case {each("a", "absent")}") == stopped(2, [mistake])
   })
 }
+
+test "any load case is shown as the model has it, whatever the other loads are" (
+  seed: Int,
+  nodes: FewNodes,
+) with scenarios {
+  var rng = random.new(seed)
+  frame = random_frames.draw(edit rng, nodes)
+  drawn = random_frames.study(edit rng, frame)
+  factor = largest((drawn.cases + drawn.loadings()).map(it => stiffening_for(it)))
+  study = drawn.stiffened(factor)
+  with_design(study.design(), () => {
+    expect run_command("design work").exit_code == 0
+    before = read_file_bytes("work")
+    for n, case in study.cases {
+      result = run_command("design work --case C{n} --max-blocks 0")
+      parts = result.stdout.split_text("\n\n").list()
+      expect result.exit_code == 0 and parts.size == 4 and parts[0] == "Load case C{n}"
+      expect_tables(parts[1..], case.report(:wide))
+
+      write_file("only", "{case.structure()}case C{n}\n{case.load_lines()}")
+      expect run_command("only work --case C{n} --max-blocks 0") == result
+      expect read_file_bytes("work") == before
+    }
+  })
+}
+
+test "no load case is shown if the design gets no report without the option" with scenarios {
+  (rest, exit_code, verdict) = each(
+    ("case b\nload J2 z -2000", 1, "loading b: {moved_too_far("beam B2 tilts most")}"),
+    ("combination a 2000 a", 1, "loading a: {moved_too_far("beam B2 tilts most")}"),
+    (
+      "case b\nload J2 x 1e308\nload J2 x 1e308",
+      2,
+      "loading b: the loads are too large to calculate",
+    ),
+    ("case b\nload hook ry 1", 1, loose_hook),
+  )
+
+  with_design("{girder(2)}support J0 x y z rx ry rz\n{hook}case a\nload J2 z -1\n{rest}", () => {
+    expect run_command("design work{each("", " --case a")}")
+      == stopped(exit_code, ["keeping 0 of 1 block, and starting at block 1", verdict])
+  })
+}
+
+test "a load case that fails by itself isn't shown, and doesn't stop another" with scenarios {
+  (loads, exit_code, verdict) = each(
+    ("load J1 z -2000", 1, moved_too_far("beam B1 tilts most")),
+    ("load J1 rx 50", 1, moved_too_far("joint J1 turns most")),
+    ("load J1 x 1e308\nload J1 x 1e308", 2, "the loads are too large to calculate"),
+  )
+
+  with_design("{stub()}case a\nload J1 z -1\ncase b\n{loads}\ncombination c 1 a 0 b", () => {
+    expect run_command("design work --case a").exit_code == 0
+    expect run_command("design work --case b")
+      == stopped(exit_code, ["keeping 1 of 1 block", "load case b: {verdict}"])
+  })
+}
+
+test "installments carry on as the option is added, changed and dropped" with scenarios {
+  with_design(footbridge_cases.utf8_lossy(), () => {
+    expect run_command("design work --max-blocks 1 --case dead") == stopped(4, [
+      "keeping 0 of 3 blocks, and starting at block 1",
+      "paused with 2 blocks to go",
+    ])
+    expect run_command("design work --max-blocks 1")
+      == stopped(4, ["keeping 1 of 3 blocks, and starting at block 2", "paused with 1 block to go"])
+
+    last = run_command("design work --max-blocks 1 --case crowd")
+    expect last.stderr == "bridge: keeping 2 of 3 blocks, and starting at block 3\n"
+    expect last.exit_code == 0 and last.stdout == run_command("design fresh --case crowd").stdout
+    expect read_file_bytes("work") == read_file_bytes("fresh")
+
+    // 4 kN/m² on a deck of 18 m by 2.4 m is 172.8 kN, and each abutment takes half.
+    reactions = last.stdout.split_text("Reactions").list()[1]
+    for joints in [["L0", "R0"], ["L6", "R6"]] {
+      total = joints.sum(joint => row_of(reactions, [joint])[3].to_float() else panic("it's held"))
+      expect total.to_fixed(3) == "86.400"
+    }
+  })
+}

@@ -17,10 +17,10 @@ def girder():
     return lines
 
 
-def solve(lines):
+def solve(lines, *options):
     with open("design", "w") as file:
         file.write("\n".join(lines) + "\n")
-    run = subprocess.run([PROGRAM, "design", "work"], capture_output=True, text=True)
+    run = subprocess.run([PROGRAM, "design", "work", *options], capture_output=True, text=True)
     assert run.returncode == 0, run.stderr
     return run
 
@@ -44,4 +44,12 @@ assert row[2:] == [
     f"{OWN_WEIGHT * (-100 / 12 + 5 - 0.5):.3f}",
     "K0",
 ], row
+
+# Under the crowd alone, the support at that span's start takes a whole span's load.
+run = solve(girder() + loads, "--case", "crowd")
+assert "starting at" not in run.stderr, run.stderr
+heading, _, _, reactions = run.stdout.split("\n\n")
+assert heading == "Load case crowd"
+row = next(row for row in map(str.split, reactions.splitlines()) if row[0] == f"J{BEAMS // 2}")
+assert row[3] == f"{BEAMS_PER_SPAN:.3f}", row
 os.remove("work")
