@@ -90,6 +90,21 @@ pub fn Design.has_cases(self) -> Bool { @loadings[0].name is not none }
 // since there mustn't be any figures if one of them moves the structure too far. Returns false if
 // there's no such load case.
 pub fn Design.single_out(edit self, name: [u8]) -> Bool {
+  claim result == any case in old @cases { case.name?.bytes == name }
+
+  // The loading that's reported has that load case once, and no other.
+  claim if result {
+    @singled_out is some(only) and any index, case in @cases {
+      case.name?.bytes == name
+        and @loadings[only].factors.size == 1
+        and @loadings[only].factors.get(index) == 1.0
+    }
+  }
+
+  // The structure and the loads stay as they are, and no loading escapes its checks.
+  claim identical(self, Design { ..old self, loadings: @loadings, singled_out: @singled_out })
+  claim every index, loading in old @loadings { identical(@loadings[index], loading) }
+
   case = @cases.find_where(it => it.name?.bytes == name) else return false
   @singled_out = @loadings.size
   @loadings.push(alone(@cases[case].name, case))

@@ -128,6 +128,11 @@ fn run(options: Options) {
 }
 
 fn read_design(path: Path, case: Text?) -> Equations {
+  // A wrong name gets no further, so it's refused before the work file is opened.
+  claim if succeeds and case is some(name) {
+    Design.single_out(name: system.raw_name_bytes(name)) returned true
+  }
+
   text = io.read_text(path) catch e { fail Stop { exit: :bad_design, message: "{e}" } }
   var design = design_file.parse(text) catch e {
     fail Stop { exit: :bad_design, message: "line {e.number}: {e.problem}" }
