@@ -609,6 +609,64 @@ test "loads that follow a comment and a bare CR aren't left out of a report" wit
   })
 }
 
+const simple_span = """
+  material timber 11500 650
+  section girder rectangle 200 400
+  joint A 0 0 0
+  joint B 4 0 0
+  joint C 8 0 0
+  beam AB A B timber girder
+  beam BC B C timber girder
+  support A x y z rx
+  support C y z
+
+  """
+
+test "a # that follows a word is refused, and no work file is made or changed" with scenarios {
+  cases = """
+    case dead
+    weight timber 5
+    case crowd
+    load B z -12
+    case wind
+    load B y 2
+    combination service 1 dead 1 crowd
+    combination full 1.35 dead 0.9 wind#1 1.5 crowd
+    """
+  (loads, line) = each((cases, 17), ("load B z -10#snow", 10))
+  with_design(cantilever(1), () => {
+    if each(false, true) { expect run_command("design work").exit_code == 0 }
+    before = read_file_bytes("work")
+    write_file("design", "{simple_span}{loads}\n")
+    expect run_command("design work")
+      == stopped(2, ["line {line}: a # follows a word here, but a comment needs a space before it"])
+    expect read_file_bytes("work") == before
+  })
+}
+
+test "any other # starts a comment, which may hold more of them" with scenarios {
+  loads = "load B z -10 #snow#2\nload B y 1\t# wind, see sheet#4\n  #load B z -500\n"
+  expected = """
+    Movements (mm, mrad)
+    joint      x      y       z     rx      ry      rz
+    A      0.000  0.000   0.000  0.000   3.261   1.304
+    B      0.000  3.524  -9.157  0.000   0.000   0.000
+    C      0.000  0.000   0.000  0.000  -3.261  -1.304
+
+    Beam forces (kN, kNm)
+    beam      N      Vy      Vz      T     My1     My2     Mz1     Mz2
+    AB    0.000  -0.500   5.000  0.000   0.000  20.000   0.000  -2.000
+    BC    0.000   0.500  -5.000  0.000  20.000   0.000  -2.000   0.000
+
+    Reactions (kN, kNm)
+    joint      x       y      z     rx  ry  rz
+    A      0.000  -0.500  5.000  0.000   -   -
+    C          -  -0.500  5.000      -   -   -
+
+    """
+  expect_report("## Girder no#1\n{simple_span}{loads}", expected)
+}
+
 test "the design isn't taken for a work file" with scenarios {
   with_design(cantilever(1), () => {
     expect run_command("design design")
