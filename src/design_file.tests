@@ -68,6 +68,49 @@ test "no kind of line ending lets a comment hide the next line" {
     == "5: there's a line break here that isn't LF or CR LF"
 }
 
+// Every kind of line. Most still make sense if their last word is cut short, or some are left off.
+const every_keyword = [
+  "material oak 11000 690",
+  "section post rectangle 100 200",
+  "joint A 0 0 10",
+  "joint Brücke 4 0 -0.5",
+  "beam b A Brücke oak post pinned",
+  "support A x y z rx",
+  "case c",
+  "load A z -10",
+  "case c2",
+  "line b z -1.5",
+  "weight oak 4.2",
+  "combination k 1 c2 2 c 3 c2",
+]
+
+type Outcome = accepted(Design) | refused(BadLine)
+
+fn outcome_with(index: Int, line: Str) -> Outcome {
+  var lines = every_keyword.map(it => Text(it))
+  lines[index] = line
+  :accepted(parse(lines.join("\n")) catch e { return :refused(e) })
+}
+
+test "wherever a # is put, it leaves whole words before it, or its line is refused" {
+  index = each(0..every_keyword.size)
+  words = every_keyword[index].words().list()
+  count = each(0..words.size)
+  gap = each(" ", "\t", " \t ")
+  whole = words[..count].map(word => "{word}{gap}").join("")
+  comment = each("#", "#1 1.5 c", "## see#2 #")
+  expect outcome_with(index, "{whole}{comment}") == outcome_with(index, whole)
+
+  // A no-break space doesn't end a word.
+  var part = ""
+  for char in "{words[count]}\u{a0}".chars {
+    part.push_char(char)
+    expect outcome_with(index, "{whole}{part}{comment}") is :refused(mistake)
+      and mistake.number == index + 1
+      and mistake.problem.contains("a comment needs a space before it")
+  }
+}
+
 test "each mistake is named, with its line" {
   expect problem_with("bolt A")
     == "5: expected material, section, joint, beam, support, load, case, line, weight or combination"
