@@ -27,9 +27,11 @@
     no block, and nor does adding, changing or dropping `--case`.
 11. A design with no `case`, `line`, `weight` or `combination` gets the standard output and the exit
     code that it got before those lines existed, byte for byte. This doesn't cover the counts of
-    blocks, a pause that they decide, or the wording on standard error.
+    blocks, a pause that they decide, or the wording on standard error. It gives way to rule 13, on
+    just the lines that that refuses.
 12. The figures that `--case` shows are those of that load case alone. No other load case and no
     combination changes them.
+13. A `#` never cuts a word short without a refusal.
 
 ## Other rules
 
@@ -85,6 +87,7 @@
   the header.
 - A design is UTF-8, and its lines end in LF or CR LF. Any other line break between two pieces of
   text, such as a bare CR, is refused, even in a comment.
+- A no-break space is part of a word, so a `#` right after one is refused.
 - A design needs at least one beam. Several loads or supports on one joint add up.
 - A beam whose length or stiffness is outside 1e-50 to 1e50 (in m and kN) is refused, as are loads
   that overflow floating point, even if only in a moment between a beam's ends.

@@ -106,9 +106,18 @@ fn is_rare_line_break(char: Char) -> Bool {
   char is '\r' | '\u{b}' | '\u{c}' | '\u{85}' | '\u{2028}' | '\u{2029}'
 }
 
+// Such a # may be meant as part of a name, and a comment would then hide the rest of the line.
+fn has_hash_in_word(line: Str) -> Bool {
+  line.find('#') is some(at) and at > 0 and not line[at - 1].is_space()
+}
+
 fn Reader.read_line(edit self, line: Str, line_number: Int) {
   if unicode.trim(line).chars.any(char => is_rare_line_break(char)) {
     fail Problem { text: "there's a line break here that isn't LF or CR LF" }
+  }
+
+  if has_hash_in_word(line) {
+    fail Problem { text: "a # follows a word here, but a comment needs a space before it" }
   }
 
   words = words_of(line)
