@@ -1,6 +1,8 @@
 import math { tau }
 import random
-import ./samples { cantilever, equations_of, joint_loads, random_frame, timber, walkway }
+import ./samples {
+  cantilever, equations_of, joint_loads, random_frame, timber, walkway, walled_truss,
+}
 
 fn names(equations: Equations) -> Text {
   equations.unknowns
@@ -72,6 +74,13 @@ fn winding_walkway(edit rng: random.Rng) -> Text {
 test "whichever way a walkway winds, its blocks stay narrow" (seed: Int) {
   var rng = random.new(seed)
   expect mean_width(winding_walkway(edit rng)) < 4 * 84
+}
+
+// The truss with its wall took 72 MB and 0.6 s along x, with blocks 300 columns wide. Twice that
+// width is well within the 300 MB and 6 s that it may take.
+test "a slight skew or slope doesn't make the blocks of a truss with a wall wide" {
+  (heading, slope) = each((0.0, 0.0), (2.0, 0.0), (1.0, 0.0), (0.0, 0.02))
+  expect mean_width(walled_truss(heading, slope, wall_station: 0)) < 600
 }
 
 test "a design with nothing to find has no blocks" {

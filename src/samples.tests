@@ -115,3 +115,36 @@ pub fn walkway(steps: [[F64; 3]]) -> Text {
 
   text
 }
+
+// A box truss of 500 m, with a station every 0.5 m. Below one station hangs a wall of 4 × 4 m, on a
+// grid of 125 mm. It's all turned in plan by `heading` degrees, and rounded to a millimeter.
+pub fn walled_truss(heading: F64, slope: F64, wall_station: Int) -> Text {
+  var joints = List<(Text, [F64; 3])>(), beams = List<(Text, Text)>()
+  for i in 0..=1000 {
+    for k, (y, z) in [(0.0, 0.0), (4.0, 0.0), (4.0, 3.0), (0.0, 3.0)] {
+      joints.push(("T{i}.{k}", [F64(i) / 2.0, y, z]))
+      beams.push(("T{i}.{k}", "T{i}.{(k + 1) % 4}"))
+      if i == 0 { continue }
+      for next in [k, (k + 1) % 4] { beams.push(("T{i - 1}.{k}", "T{i}.{next}")) }
+    }
+  }
+
+  for i in 1..=32 {
+    for j in 0..=32 {
+      joints.push(("W{i}.{j}", [F64(wall_station) / 2.0, F64(j) / 8.0, F64(-i) / 8.0]))
+      if j > 0 { beams.push(("W{i}.{j - 1}", "W{i}.{j}")) }
+      if i > 1 { beams.push(("W{i - 1}.{j}", "W{i}.{j}")) }
+    }
+  }
+
+  beams.extend([("T{wall_station}.0", "W1.0"), ("T{wall_station}.1", "W1.32")])
+  (east, north) = (heading.to_radians().cos(), heading.to_radians().sin())
+  var text = copy timber
+  for (name, [x, y, z]) in joints {
+    position = [x * east - y * north, x * north + y * east, z + slope * x]
+    text.add("joint {name} {position.map(it => it.to_fixed(3)).join(" ")}\n")
+  }
+
+  for (start, end) in beams { text.add("beam {start}-{end} {start} {end} glulam deck\n") }
+  text
+}
