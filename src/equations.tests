@@ -83,6 +83,17 @@ test "a slight skew or slope doesn't make the blocks of a truss with a wall wide
   expect mean_width(walled_truss(heading, slope, wall_station: 0)) < 600
 }
 
+// Half of the headings are within 5° of an axis. The wall is at an end, or anywhere between.
+test "at any heading and slope, that truss's blocks stay narrow, wherever its wall is" (seed: Int) {
+  var rng = random.new(seed)
+  for most_skew in [5.0, 45.0] {
+    heading = 90.0 * F64(rng.below(4)) + most_skew * (2.0 * rng.float() - 1.0)
+    slope = if rng.chance(0.2) { 0.0 } else { 0.06 * (2.0 * rng.float() - 1.0) }
+    wall_station = [0, 1000, rng.below(1000)][rng.below(3)]
+    expect mean_width(walled_truss(heading, slope, wall_station)) < 600
+  }
+}
+
 test "a design with nothing to find has no blocks" {
   expect equations_of(each("", "joint A 0 0 0\nsupport A x y z")).shapes.is_empty()
 }
