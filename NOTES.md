@@ -62,8 +62,11 @@
 - Equations are numbered along the design's longest axis, from the low end. A change there redoes
   the most blocks, and a change to the loads redoes none.
 - If many joints lie square to that axis, as on a ramp or a tower, the equations are numbered along
-  another axis or at a slant. Only the joints' positions decide this, so changing a beam never
-  alters it. Moving or adding joints can, and then every block is redone.
+  another axis or at a slant. Either choice gives way to one that's estimated to take under a third
+  of the work. Only the joints' positions decide this, so changing a beam never alters it. Moving or
+  adding joints can, and then every block is redone.
+- At any heading, and any slope up to 6%, a box truss of 500 m with a 4 × 4 m wall on a grid of 125 mm,
+  at an end or in the middle, takes at most 6 s and a work file of 300 MB.
 - Renaming things, reordering lines or turning a beam end for end redoes no block. Only joints that
   are in the very same place are numbered in the order of their lines.
 - Once every block is factored, the work file's bytes depend on the design alone. A pause or a weak

@@ -94,6 +94,26 @@ test "at any heading and slope, that truss's blocks stay narrow, wherever its wa
   }
 }
 
+// Its turns lie 3 m above each other, but no beam joins them. Swept upward, its blocks have some 60
+// columns, and swept sideways some 1,500.
+test "a spiral ramp isn't taken for a tower whose turns are linked" {
+  var text = copy timber
+  for n in 0..5000 {
+    angle = tau * F64(n) / 500.0
+    for (name, radius) in [("I", 18.0), ("O", 20.0)] {
+      position = "{radius * angle.cos()} {radius * angle.sin()} {3.0 * angle / tau}"
+      text.add("joint {name}{n} {position}\n")
+      if n > 0 {
+        text.add("beam {name}{n} {name}{n - 1} {name}{n} glulam deck\n")
+      }
+    }
+
+    text.add("beam cross{n} I{n} O{n} glulam deck\n")
+  }
+
+  expect mean_width(text) < 100
+}
+
 test "a design with nothing to find has no blocks" {
   expect equations_of(each("", "joint A 0 0 0\nsupport A x y z")).shapes.is_empty()
 }

@@ -28,10 +28,31 @@ test "moving one joint of a bent bridge leaves the others in their order" {
     == along_sweep(positions).filter(it => it != joint)
 }
 
+// A wall of 4 × 4 m stands across the bridge's start.
+test "the sweep of a walled bridge gives way if it's square to the span, whichever joint moves" {
+  wall: List<Vector> = List.filled_by(1024, n => {
+    across = F64(n % 32) / 8.0
+    [-across * 2.0.to_radians().sin(), across * 2.0.to_radians().cos(), -F64(1 + n / 32) / 8.0]
+  })
+
+  var positions = leg([0.0; 3], 2.0, 1000) + wall
+  positions[each(0, 2000, 4500)][each(0..3)] += each(-3.0, 0.0, 3.0)
+  expect uncrowded_direction(positions) == axes[1] and sweep_direction(positions) == axes[0]
+}
+
 type Coordinate = Int where 0 <= it < 6
 
+const extremes = [0.0, -0.0, 1.0, 5e-324, F64.max_value(), -F64.max_value()]
+
+fn expect_one_place_each(positions: [Vector]) {
+  expect along_sweep(positions).sorted() == List.filled_by(positions.size, index => Size(index))
+}
+
 test "every joint gets one place, wherever the joints are" (places: List<[Coordinate; 3]>) {
-  values = [0.0, -0.0, 1.0, 5e-324, F64.max_value(), -F64.max_value()]
-  positions: List<Vector> = places.map(it => [values[it[0]], values[it[1]], values[it[2]]])
-  expect along_sweep(positions).sorted() == List.filled_by(places.size, index => Size(index))
+  expect_one_place_each(places.map(it => [extremes[it[0]], extremes[it[1]], extremes[it[2]]]))
+}
+
+test "every joint gets one place, even if a great many are in the same spot" {
+  (one, other) = (each(extremes), each(extremes))
+  expect_one_place_each(List.filled(600, [one; 3]) + List.filled(600, [other, one, 0.0]))
 }

@@ -2,6 +2,7 @@
 """Gives the built program a truss of 500 m with a finely divided wall, turned and on a slope."""
 import math
 import os
+import re
 import subprocess
 
 PROGRAM = os.environ["PROGRAM"]
@@ -54,7 +55,13 @@ def solve(design):
 
 
 for heading, slope, wall_station in [(2, 0, 0), (0, 0.02, 0), (91, 0.06, 1000), (179, -0.03, 500)]:
-    report = solve(walled_truss(heading, slope, wall_station)).stdout
+    design = walled_truss(heading, slope, wall_station)
+    report = solve(design).stdout
     lifts = [line.split()[3] for line in report.split("Reactions")[1].splitlines()[2:]]
     assert abs(sum(map(float, lifts)) - 10) < 0.001 * len(lifts), lifts
+
+    # Whichever end the numbering starts from, a stay at midspan leaves over a third of the blocks.
+    message = solve(design + "beam stay T490.0 T510.2 m s pinned\n").stderr
+    kept, total = map(int, re.match(r"bridge: keeping (\d+) of (\d+) blocks", message).groups())
+    assert total / 3 < kept < total, message
     os.remove("work")
