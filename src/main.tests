@@ -1719,3 +1719,157 @@ test "installments carry on as the option is added, changed and dropped" with sc
     }
   })
 }
+
+const pinned_truss = """
+  material m 11500 650
+  section s rectangle 200 200
+  joint A 0 0 0
+  joint B 4 0 0
+  joint C 2 0 2
+  beam AC A C m s pinned
+  beam BC B C m s pinned
+  support A x y z
+  support B x y z
+  support C y
+
+  """
+
+test "moments that cancel on a joint that has no angle get the report" with scenarios {
+  expected = """
+    Movements (mm, mrad)
+    joint      x      y       z  rx  ry  rz
+    A      0.000  0.000   0.000   -   -   -
+    B      0.000  0.000   0.000   -   -   -
+    C      0.000  0.000  -0.061   -   -   -
+
+    Beam forces (kN, kNm)
+    beam       N     Vy     Vz      T    My1    My2    Mz1    Mz2
+    AC    -7.071  0.000  0.000  0.000  0.000  0.000  0.000  0.000
+    BC    -7.071  0.000  0.000  0.000  0.000  0.000  0.000  0.000
+
+    Reactions (kN, kNm)
+    joint       x      y      z  rx  ry  rz
+    A       5.000  0.000  5.000   -   -   -
+    B      -5.000  0.000  5.000   -   -   -
+    C           -  0.000      -   -   -   -
+
+    """
+  moments = "load C ry 1.2\nload C ry 2.4\nload C ry -3.6\n"
+  expect_report("{pinned_truss}load C z -10\n{moments}", expected)
+}
+
+test "moments that cancel are left out of every loading, and of a load case by itself"
+    with scenarios {
+  loads = """
+    case dead
+    load C z -10
+    load C ry 0.1
+    load C ry 0.2
+    load C ry -0.1
+    load C ry -0.2
+    case wind
+    load C x 4
+    load C rx 1.2
+    load C rx 2.4
+    load C rx -3.6
+    combination full 1.35 dead 0.9 wind
+    combination storm 0.8 dead 1.5 wind
+    """
+  whole = """
+    Loading full
+
+    Movements (mm, mrad)
+    joint      x      y       z  rx  ry  rz
+    A      0.000  0.000   0.000   -   -   -
+    B      0.000  0.000   0.000   -   -   -
+    C      0.022  0.000  -0.083   -   -   -
+
+    Beam forces (kN, kNm)
+    beam       N1       N2    Vy1    Vy2    Vz1    Vz2      T    My1    My2    Mz1    Mz2   |My|   |Mz|
+    AC     -7.000   -7.000  0.000  0.000  0.000  0.000  0.000  0.000  0.000  0.000  0.000  0.000  0.000
+    BC    -12.092  -12.092  0.000  0.000  0.000  0.000  0.000  0.000  0.000  0.000  0.000  0.000  0.000
+
+    Reactions (kN, kNm)
+    joint       x      y      z  rx  ry  rz
+    A       4.950  0.000  4.950   -   -   -
+    B      -8.550  0.000  8.550   -   -   -
+    C           -  0.000      -   -   -   -
+
+    Loading storm
+
+    Movements (mm, mrad)
+    joint      x      y       z  rx  ry  rz
+    A      0.000  0.000   0.000   -   -   -
+    B      0.000  0.000   0.000   -   -   -
+    C      0.037  0.000  -0.049   -   -   -
+
+    Beam forces (kN, kNm)
+    beam      N1      N2    Vy1    Vy2    Vz1    Vz2      T    My1    My2    Mz1    Mz2   |My|   |Mz|
+    AC    -1.414  -1.414  0.000  0.000  0.000  0.000  0.000  0.000  0.000  0.000  0.000  0.000  0.000
+    BC    -9.899  -9.899  0.000  0.000  0.000  0.000  0.000  0.000  0.000  0.000  0.000  0.000  0.000
+
+    Reactions (kN, kNm)
+    joint       x      y      z  rx  ry  rz
+    A       1.000  0.000  1.000   -   -   -
+    B      -7.000  0.000  7.000   -   -   -
+    C           -  0.000      -   -   -   -
+
+    Envelope (kN, kNm)
+    beam  force    least  from  greatest   from
+    AC        N   -7.000  full    -1.414  storm
+    AC       Vy    0.000  full     0.000   full
+    AC       Vz    0.000  full     0.000   full
+    AC        T    0.000  full     0.000   full
+    AC       My    0.000  full     0.000   full
+    AC       Mz    0.000  full     0.000   full
+    BC        N  -12.092  full    -9.899  storm
+    BC       Vy    0.000  full     0.000   full
+    BC       Vz    0.000  full     0.000   full
+    BC        T    0.000  full     0.000   full
+    BC       My    0.000  full     0.000   full
+    BC       Mz    0.000  full     0.000   full
+
+    """
+  wind = """
+    Load case wind
+
+    Movements (mm, mrad)
+    joint      x      y      z  rx  ry  rz
+    A      0.000  0.000  0.000   -   -   -
+    B      0.000  0.000  0.000   -   -   -
+    C      0.025  0.000  0.000   -   -   -
+
+    Beam forces (kN, kNm)
+    beam      N1      N2    Vy1    Vy2    Vz1    Vz2      T    My1    My2    Mz1    Mz2   |My|   |Mz|
+    AC     2.828   2.828  0.000  0.000  0.000  0.000  0.000  0.000  0.000  0.000  0.000  0.000  0.000
+    BC    -2.828  -2.828  0.000  0.000  0.000  0.000  0.000  0.000  0.000  0.000  0.000  0.000  0.000
+
+    Reactions (kN, kNm)
+    joint       x      y       z  rx  ry  rz
+    A      -2.000  0.000  -2.000   -   -   -
+    B      -2.000  0.000   2.000   -   -   -
+    C           -  0.000       -   -   -   -
+
+    """
+  with_design("{pinned_truss}{loads}", () => {
+    result = run_command("design work")
+    expect result.exit_code == 0 and result.stdout == whole
+    expect run_command("design work --case wind")
+      == CommandResult { stdout: wind, stderr: "bridge: keeping 1 of 1 block\n" }
+  })
+}
+
+test "moments that nearly cancel, or only across load cases, are unstable" with scenarios {
+  loads = each(
+    "load C z -10\nload C ry 1200\nload C ry 2400\nload C ry -3599.999999\n",
+    "case dead\nload C z -10\nload C ry 1.2\nload C ry 2.4\ncase crowd\nload C ry -3.6\n"
+      + "combination full 1 dead 1 crowd\n",
+  )
+
+  with_design("{pinned_truss}{loads}", () => {
+    expect run_command("design work") == stopped(1, [
+      "keeping 0 of 1 block, and starting at block 1",
+      "the structure is unstable: next to nothing holds joint C in ry",
+    ])
+  })
+}
