@@ -1873,3 +1873,55 @@ test "moments that nearly cancel, or only across load cases, are unstable" with 
     ])
   })
 }
+
+// Whole numbers below 1.7e15, whose sum is this share of the most that counts as zero.
+fn moments_within(edit rng: random.Rng, share: F64) -> List<Int> {
+  var amounts = List<Int>()
+  for _ in 0..rng.between(1, 3) {
+    (whole, part) = (rng.between(1_500_000_000_000_000, 1_600_000_000_000_000), rng.below(1 << 50))
+    amounts.extend(if rng.chance(0.5) { [whole, -whole] } else { [whole, -part, part - whole] })
+  }
+
+  amounts[0] += (share * 1e-12 * F64(amounts.sum(it => it.abs()))).to_int() else panic("it's small")
+  amounts
+}
+
+// The amounts get any power of ten, so some are rounded, and some overflow if they're added up or
+// multiplied by a factor. Some joint, axis or load case may have the opposite of another's moments.
+test "any moments on joints that have no angle are left out if they cancel, and else are unstable" (
+  seed: Int,
+) with scenarios {
+  var rng = random.new(seed), places = List<(Int, Str)>()
+  for case in 0..2 {
+    for place in ["C ry", "C rz", "A ry"] { places.push((case, place)) }
+  }
+
+  rng.shuffle(edit places)
+  power = [-300, -15, -13, 0, 293][rng.below(5)]
+  var lines: List<List<Text>> = [[], []], amounts = List<Int>(), is_stable = true
+  for (case, place) in places[..rng.between(1, 3)] {
+    share = [0.0, 0.0, 0.99, -0.99, 1.01, -1.01, 1e9][rng.below(7)]
+    is_opposite = not amounts.is_empty() and rng.chance(0.5)
+    amounts = if is_opposite { amounts.map(it => -it) } else { moments_within(edit rng, share) }
+    if amounts.sum().abs() > amounts.sum(it => it.abs()) / 1_000_000_000_000 { is_stable = false }
+    for amount in amounts { lines[case].push("load {place} {amount}e{power}\n") }
+  }
+
+  for edit case in lines { rng.shuffle(edit case) }
+  combinations = ["", "combination k 1 a 1 b", "combination k 1.35 a 0 b -2 b"][rng.below(3)]
+  option = ["", " --case a"][rng.below(2)]
+  with_design(two_cases(lines[0].join(""), lines[1].join("")) + combinations, () => {
+    result = run_command("design work{option}")
+    if is_stable {
+      write_file("without", two_cases("", "") + combinations)
+      expect result.exit_code == 0 and result == run_command("without fresh{option}")
+    } else {
+      expect result.exit_code == 1 and result.stdout == ""
+      expect result.stderr.contains("next to nothing holds joint")
+    }
+  })
+}
+
+fn two_cases(first: Str, second: Str) -> Text {
+  "{pinned_truss}case a\nload C z -10\n{first}case b\n{second}load C x 4\n"
+}
