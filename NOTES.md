@@ -27,11 +27,14 @@
     no block, and nor does adding, changing or dropping `--case`.
 11. A design with no `case`, `line`, `weight` or `combination` gets the standard output and the exit
     code that it got before those lines existed, byte for byte. This doesn't cover the counts of
-    blocks, a pause that they decide, or the wording on standard error. It gives way to rule 13, on
-    just the lines that that refuses.
+    blocks, a pause that they decide, or the wording on standard error. It gives way to rules 13 and
+    14, on just the inputs whose answer they change.
 12. The figures that `--case` shows are those of that load case alone. No other load case and no
     combination changes them.
 13. A `#` never cuts a word short without a refusal.
+14. A moment that nothing holds never gets a report, unless the moments on that joint, about that axis
+    and in that load case, have a sum whose size is at most 1e-12 of their sizes added up. Then the
+    report is as if those lines weren't there, in every loading and under `--case`.
 
 ## Other rules
 
@@ -57,6 +60,8 @@
 - A joint whose beams are all pinned has no angle, and the report shows `-`. A moment on it, or a
   joint with no beams and no support, makes the structure unstable. The moment is the sum within one
   load case, and counts even if that case's factor is zero. That message names no loading.
+- Rule 14's sums are exact, but each amount is first rounded to 16 digits or so as it's read. A moment
+  that a support takes counts in full, even on a joint whose beams are all pinned.
 - The shear area is 5/6 of a rectangle, and 0.9 of a round section. A rectangle's torsion constant
   is Roark's approximation.
 - Equations are numbered along the design's longest axis, from the low end. A change there redoes

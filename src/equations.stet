@@ -1,7 +1,8 @@
 // Gives each of a design's unknown movements an equation, and builds the stiffness table's blocks.
+import math
 import ./beams
 import ./blocks { Block, Column, Shape, height }
-import ./design { Beam, Design, Direction, JointValues }
+import ./design { Beam, Design, Direction, JointLoad, JointValues }
 import ./joint_order
 
 // Rounding leaves about 1e-16 of a joint's stiffness where there's really none. A structure that
@@ -26,7 +27,9 @@ pub type Equations {
   claim every index, shape in @shapes { shape.index == index }
 
 pub fn Equations.new(take design: Design) -> Equations {
-  (unknowns, first_loose_moment) = find_unknowns(design)
+  is_rigid = find_rigid_joints(design)
+  moments = cancel_loose_moments(edit design, is_rigid)
+  (unknowns, first_loose_moment) = find_unknowns(design, is_rigid, moments)
   var numbers: List<[Int?; 6]> = List.filled(design.joints.size, [none; 6])
   for equation, unknown in unknowns { numbers[unknown.joint][Int(unknown.direction)] = equation }
 
@@ -37,15 +40,23 @@ pub fn Equations.new(take design: Design) -> Equations {
   equations
 }
 
-// A joint that only has pinned beams has no angle to find. That holds even if a moment acts on it,
-// since a change to the loads mustn't change the table.
-fn find_unknowns(design: Design) -> (List<Unknown>, LooseMoment?) {
-  var is_rigid = List.filled(design.joints.size, false), unknowns = List<Unknown>()
+fn find_rigid_joints(design: Design) -> List<Bool> {
+  var is_rigid = List.filled(design.joints.size, false)
   for beam in design.beams {
     if not beam.is_pinned { (is_rigid[beam.start], is_rigid[beam.end]) = (true, true) }
   }
 
-  moments = find_moments(design)
+  is_rigid
+}
+
+// A joint that only has pinned beams has no angle to find. That holds even if a moment acts on it,
+// since a change to the loads mustn't change the table.
+fn find_unknowns(
+  design: Design,
+  is_rigid: [Bool],
+  moments: Set<Unknown>,
+) -> (List<Unknown>, LooseMoment?) {
+  var unknowns = List<Unknown>()
   var first_loose: LooseMoment? = none
   for index in joint_order.along_sweep(design.joints.map(joint => joint.position)) {
     joint = design.joints[index]
@@ -63,23 +74,38 @@ fn find_unknowns(design: Design) -> (List<Unknown>, LooseMoment?) {
   (unknowns, first_loose)
 }
 
-// The places where any one load case has a moment.
-fn find_moments(design: Design) -> Set<Unknown> {
+// Looks at each load case's moments that neither a beam nor a support resists. It removes those
+// that cancel, so that no factor can make them overflow, and returns the places of the others.
+fn cancel_loose_moments(edit design: Design, is_rigid: [Bool]) -> Set<Unknown> {
   var places = Set<Unknown>()
-  for case in design.cases {
-    var sums = Map<Unknown, F64>()
+  for edit case in design.cases {
+    var loose = Map<Unknown, List<F64>>()
     for load in case.joint_loads {
-      if not load.direction.is_rotation { continue }
-      place = Unknown { joint: load.joint, direction: load.direction }
-      sums.get_or_insert(place, 0.0) += load.amount
+      is_resisted = is_rigid[load.joint] or design.joints[load.joint].is_held[Int(load.direction)]
+      if load.direction.is_rotation and not is_resisted {
+        loose.get_or_insert(place_of(load), []).push(load.amount)
+      }
     }
 
-    for place, sum in sums {
-      if sum != 0.0 { places.add(place) }
+    var canceled = Set<Unknown>()
+    for place, amounts in loose {
+      if cancel_out(amounts) { canceled.add(place) } else { places.add(place) }
     }
+
+    case.joint_loads.retain(load => not canceled.has(place_of(load)))
   }
 
   places
+}
+
+fn place_of(load: JointLoad) -> Unknown { Unknown { joint: load.joint, direction: load.direction } }
+
+// Whether the sum's size is at most 1e-12 of the sizes added up. Scaling by a power of two keeps
+// both from overflowing, and exact sums don't depend on the order or the number of the lines.
+fn cancel_out(amounts: [F64]) -> Bool {
+  largest = amounts.max_by(amount => amount.abs()) else return true
+  scaled = amounts.map(amount => amount.ldexp(-largest.frexp().1))
+  math.exact_sum(scaled).abs() * 1e12 <= math.exact_sum(scaled.map(amount => amount.abs()))
 }
 
 // The first moment that nothing resists, if it comes before this equation.
