@@ -2,6 +2,7 @@
 import codec
 import random
 import sha256
+import sim
 import server/scenarios {
   CommandResult, check_concurrent, power_loss, read_file, read_file_bytes, run_command, write_file,
 }
@@ -740,6 +741,23 @@ test "two runs at once act as if one came after the other" with scenarios {
   with_design(cantilever(12), () => {
     write_file("changed", cantilever(12).replace("J11 glulam deck", "J11 glulam heavy"))
     check_concurrent("design work", each("design work", "changed work"), busy: ["another run"])
+  })
+}
+
+// Runs the program, and calls `meddle` just before this file operation. It's none if the run ends
+// first.
+fn run_with_meddling(operation: Int, meddle: concurrent fn()) -> CommandResult? {
+  (result, meddled) =
+    sim.pause_at_file_operation(operation, 1m, () => run_command("design work"), _ => meddle())
+  if meddled is none { none } else { result }
+}
+
+test "if the work file is emptied during a run, the message says to remove it" with scenarios {
+  advice = "work: the work file was emptied or written over during this run, so remove it or "
+    + "choose another, and then run it again"
+  with_design(cantilever(20), () => {
+    expect run_with_meddling(40, () => write_file("work", ""))
+      == stopped(3, ["keeping 0 of 3 blocks, and starting at block 1", advice])
   })
 }
 
