@@ -4,7 +4,8 @@ import random
 import sha256
 import sim
 import server/scenarios {
-  CommandResult, check_concurrent, power_loss, read_file, read_file_bytes, run_command, write_file,
+  CommandResult, check_concurrent, power_loss, read_file, read_file_bytes, remove_file, run_command,
+  write_file,
 }
 import ./fingerprints
 import ./frame_model { Frame, Member, Node, Row, largest }
@@ -758,6 +759,50 @@ test "if the work file is emptied during a run, the message says to remove it" w
   with_design(cantilever(20), () => {
     expect run_with_meddling(40, () => write_file("work", ""))
       == stopped(3, ["keeping 0 of 3 blocks, and starting at block 1", advice])
+  })
+}
+
+table Meddling    | spares_header: Bool {
+  emptied         | false
+  cut_in_header   | false
+  short_text      | false
+  long_text       | false
+  cut_in_block    | true
+  other_work_file | true
+}
+
+// Does what a run's message says, if it ended without a report.
+fn follow_advice(result: CommandResult) -> CommandResult {
+  if result.exit_code == 0 { return result }
+  expect result.exit_code == 3 and result.stdout == ""
+  if result.stderr.contains("remove it") { remove_file("work") }
+  run_command("design work")
+}
+
+test "whenever the work file is changed during a run, following the message gets the report"
+    with scenarios {
+  (meddling, operation) = (each(Meddling.all), each(1..=70))
+  with_design(cantilever(12), () => {
+    report = run_command("design fresh").stdout
+    write_file("other", cantilever(20).replace("glulam deck", "glulam heavy"))
+    expect run_command("other other.work").exit_code == 0
+    other = read_file_bytes("other.work") else panic("the run made it")
+    contents: List<u8> = match meddling {
+      :emptied => []
+      :cut_in_header => other[..10]
+      :short_text => concat(["Notes"])
+      :long_text => concat(["Notes\n".repeat(20_000)])
+      :cut_in_block => other[..5000]
+      :other_work_file => other
+    }
+
+    result = run_with_meddling(operation, () => write_file("work", contents)) else return
+    expect operation < 70  // So no operation was left out.
+    expect follow_advice(result).stdout == report
+
+    // A run may finish without noticing, and then it's for the next one to say what to do.
+    expect follow_advice(run_command("design work")).stdout == report
+    if meddling.spares_header { expect not result.stderr.contains("remove") }
   })
 }
 

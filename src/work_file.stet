@@ -231,6 +231,11 @@ pub fn WorkFile.read(self, index: Int, state: State) -> Block {
     }
   }
 
+  // Just running it again is only advised for a file that the next run will take as a work file.
+  claim every contents: List<u8> {
+    if fails Refusal.changed and io.holds(@file.name, contents) { contents.starts_with(header) }
+  }
+
   slot = @slots[index]
   record = @file.read_exact(slot.offset, records.size(slot.shape)) else fail Refusal.changed
   block = records.decode(record, slot.shape, slot.fingerprint) else fail Refusal.changed
