@@ -18,7 +18,8 @@
    moves in the file may be redone.
 5. An unstable structure is reported without movement figures.
 6. The movements and forces that are reported are those of the design as it's written now.
-7. A file that isn't a work file is never overwritten.
+7. A file that isn't a work file is never overwritten. This can't cover one that's copied over the
+   work file during a run.
 8. No report is printed in which a beam tilts by more than 0.1, or a joint turns by more than
    100 mrad about x, y or z, in any loading, or in the load case that `--case` shows.
 9. No force at any point of any beam, in any loading, lies outside the envelope by more than
@@ -93,6 +94,9 @@
   bytes begin.
 - An existing file is used as the work file only if it's one already, or is empty, or holds part of
   the header.
+- If a block is changed during a run and the header is still there, the message says just to run it
+  again. If the header is gone, even from a file that's empty, it says to remove the file or choose
+  another first.
 - A design is UTF-8, and its lines end in LF or CR LF. Any other line break between two pieces of
   text, such as a bare CR, is refused, even in a comment.
 - A no-break space is part of a word, so a `#` right after one is refused.

@@ -671,8 +671,9 @@ test "any other # starts a comment, which may hold more of them" with scenarios 
 
 test "the design isn't taken for a work file" with scenarios {
   with_design(cantilever(1), () => {
-    expect run_command("design design")
-      == stopped(3, ["design: this isn't a work file of this program, so it's left alone"])
+    refusal = "design: this isn't a work file of this program, so it's left alone: "
+      + "choose another, or remove it if you don't need it"
+    expect run_command("design design") == stopped(3, [refusal])
     expect read_file("design") == cantilever(1)
   })
 }

@@ -29,9 +29,10 @@ const lock_wait = 2s
 const cut_tries = 3
 
 pub table Refusal | message: Str {
-  foreign         | "this isn't a work file of this program, so it's left alone"
+  foreign         | "this isn't a work file of this program, so it's left alone: choose another, or remove it if you don't need it"
   in_use          | "another run is using the work file"
   changed         | "the work file was changed or damaged during this run, so run it again"
+  overwritten     | "the work file was emptied or written over during this run, so remove it or choose another, and then run it again"
 }
 
 type Slot { shape: Shape, fingerprint: Fingerprint, offset: Int }
@@ -237,10 +238,14 @@ pub fn WorkFile.read(self, index: Int, state: State) -> Block {
   }
 
   slot = @slots[index]
-  record = @file.read_exact(slot.offset, records.size(slot.shape)) else fail Refusal.changed
-  block = records.decode(record, slot.shape, slot.fingerprint) else fail Refusal.changed
-  if block.state != state { fail Refusal.changed }
-  block
+  if @file.read_exact(slot.offset, records.size(slot.shape)) is some(record)
+      and records.decode(record, slot.shape, slot.fingerprint) is some(block)
+      and block.state == state {
+    return block
+  }
+
+  // Even a file that's empty now may be refused later, since a copy onto it may have just begun.
+  fail if has_header(@file) { Refusal.changed } else { Refusal.overwritten }
 }
 
 // Writes these blocks' coefficients, in rising order. They need no staging, since writing them
