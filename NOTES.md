@@ -2,10 +2,7 @@
 
 ## Open questions about the spec
 
-- **Should `--case` show figures that rules 5 and 8 forbid?** Its ticket says that any load case can be
-  shown, but doesn't lift those rules, so they're kept. If a loading fails, the run ends as it would
-  without the option, even if the load case has no part in that loading. And a load case that fails the
-  same checks by itself isn't shown, even if every combination passes.
+None.
 
 ## Rules that must always hold
 
@@ -16,7 +13,7 @@
 3. Every block that a changed beam affects is recalculated.
 4. Finished blocks that a kill or a design change leaves valid are kept. But a block that a change
    moves in the file may be redone.
-5. An unstable structure is reported without movement figures.
+5. An unstable structure is reported without movement figures, also under `--case`.
 6. The movements and forces that are reported are those of the design as it's written now.
 7. A file that isn't a work file is never overwritten. This can't cover one that's copied over the
    work file during a run.
