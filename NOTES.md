@@ -25,8 +25,9 @@ None.
     no block, and nor does adding, changing or dropping `--case`.
 11. A design with no `case`, `line`, `weight` or `combination` gets the standard output and the exit
     code that it got before those lines existed, byte for byte. This doesn't cover the counts of
-    blocks, a pause that they decide, or the wording on standard error. It gives way to rules 13 and
-    14, on just the inputs whose answer they change.
+    blocks, a pause that they decide, the wording on standard error, or a last digit that another
+    numbering of the equations rounds differently. It gives way to rules 13 and 14, on just the inputs
+    whose answer they change.
 12. The figures that `--case` shows are those of that load case alone. No other load case and no
     combination changes them.
 13. A `#` never cuts a word short without a refusal.
