@@ -13,7 +13,7 @@ import ./loading_model { Study }
 import ./random_frames { Change }
 import ./records
 import ./samples {
-  cantilever, equations_of, factor_in_memory, girder, swing_bridge, timber, walkway,
+  cantilever, clamped_girder, equations_of, factor_in_memory, girder, swing_bridge, timber, walkway,
 }
 
 fn with_design(text: Str, scene: fn()) {
@@ -807,9 +807,6 @@ test "whenever the work file is changed during a run, following the message gets
   })
 }
 
-// A cantilever of 0.25 m, with no loads.
-fn stub() -> Text { "{girder(1)}support J0 x y z rx ry rz\n" }
-
 test "each load case gets its own tables" with scenarios {
   expected = """
     Loading down
@@ -852,7 +849,7 @@ test "each load case gets its own tables" with scenarios {
     B1       Mz   0.000   down     0.000   down
 
     """
-  with_design("{stub()}case down\nload J1 z -4\ncase \u{1b}pull\nload J1 x 6", () => {
+  with_design("{clamped_girder(1)}case down\nload J1 z -4\ncase \u{1b}pull\nload J1 x 6", () => {
     expect run_command("design work").stdout == expected
   })
 }
@@ -865,7 +862,7 @@ test "the first loading that fails decides the message, and none is printed" wit
     ("load J1 rx 50", tilting, 1, moved_too_far("joint J1 turns most")),
   )
 
-  with_design("{stub()}case a\nload J1 z -1\ncase b\n{second}\ncase c\n{third}", () => {
+  with_design("{clamped_girder(1)}case a\nload J1 z -1\ncase b\n{second}\ncase c\n{third}", () => {
     expect run_command("design work") == stopped(exit_code, [
       "keeping 0 of 1 block, and starting at block 1",
       "loading b: {verdict}",
@@ -875,7 +872,7 @@ test "the first loading that fails decides the message, and none is printed" wit
 
 test "moments in two load cases don't cancel on a joint that has no angle" with scenarios {
   cases = "case a\nload J20 z -2000\ncase b\nload hook ry 1\ncase c\nload hook ry -1"
-  with_design("{girder(20)}support J0 x y z rx ry rz\n{hook}{cases}", () => {
+  with_design("{clamped_girder(20)}{hook}{cases}", () => {
     expect run_command("design work")
       == stopped(1, ["keeping 0 of 3 blocks, and starting at block 1", loose_hook])
   })
@@ -885,19 +882,17 @@ test "a load case that's only part of a loading may overflow, or move too far" w
   huge = "case huge\nload J1 z -1e308\nload J1 z -1e308\nline B1 y 1e308\nweight glulam 1e308\n"
   terms = each("0 huge", "1e-320 huge", "1 huge -1 huge", "1 down 1 up")
   cases = "{huge}case down\nload J1 z -2000\ncase up\nload J1 z 2000\n"
-  with_design("{stub()}{cases}combination c {terms}\ncombination d 0 huge 0 down 0 up", () => {
-    expect run_command("design work").exit_code == 0
-  })
+  with_design(
+    "{clamped_girder(1)}{cases}combination c {terms}\ncombination d 0 huge 0 down 0 up",
+    () => { expect run_command("design work").exit_code == 0 },
+  )
 }
 
 test "a moment on a joint that has no angle counts even with a factor of zero" with scenarios {
-  with_design(
-    "{girder(2)}support J0 x y z rx ry rz\n{hook}case a\nload hook ry 1\ncombination c 0 a",
-    () => {
-      expect run_command("design work")
-        == stopped(1, ["keeping 0 of 1 block, and starting at block 1", loose_hook])
-    },
-  )
+  with_design("{clamped_girder(2)}{hook}case a\nload hook ry 1\ncombination c 0 a", () => {
+    expect run_command("design work")
+      == stopped(1, ["keeping 0 of 1 block, and starting at block 1", loose_hook])
+  })
 }
 
 // Under `ultimate`, the plank tilts by 0.091 and its tip turns by 121 mrad.
@@ -1395,10 +1390,7 @@ test "any loadings get the model's tables and envelope, and redo no block" (
 test "an interrupted run with combinations ends with the same bytes" with scenarios {
   loads = "case own\nweight glulam 5\ncase wind\nline B9 y 1\n"
   combinations = "combination a 1 own\ncombination b 1 own -2 wind"
-  with_design(
-    "{girder(9)}support J0 x y z rx ry rz\n{loads}{combinations}",
-    () => check_interruptions(),
-  )
+  with_design("{clamped_girder(9)}{loads}{combinations}", () => check_interruptions())
 }
 
 const footbridge_cases: [u8] = embed "../examples/footbridge-cases.txt"
@@ -1741,7 +1733,7 @@ test "no load case is shown if the design gets no report without the option" wit
     ("case b\nload hook ry 1", 1, loose_hook),
   )
 
-  with_design("{girder(2)}support J0 x y z rx ry rz\n{hook}case a\nload J2 z -1\n{rest}", () => {
+  with_design("{clamped_girder(2)}{hook}case a\nload J2 z -1\n{rest}", () => {
     expect run_command("design work{each("", " --case a")}")
       == stopped(exit_code, ["keeping 0 of 1 block, and starting at block 1", verdict])
   })
@@ -1754,11 +1746,14 @@ test "a load case that fails by itself isn't shown, and doesn't stop another" wi
     ("load J1 x 1e308\nload J1 x 1e308", 2, "the loads are too large to calculate"),
   )
 
-  with_design("{stub()}case a\nload J1 z -1\ncase b\n{loads}\ncombination c 1 a 0 b", () => {
-    expect run_command("design work --case a").exit_code == 0
-    expect run_command("design work --case b")
-      == stopped(exit_code, ["keeping 1 of 1 block", "load case b: {verdict}"])
-  })
+  with_design(
+    "{clamped_girder(1)}case a\nload J1 z -1\ncase b\n{loads}\ncombination c 1 a 0 b",
+    () => {
+      expect run_command("design work --case a").exit_code == 0
+      expect run_command("design work --case b")
+        == stopped(exit_code, ["keeping 1 of 1 block", "load case b: {verdict}"])
+    },
+  )
 }
 
 test "installments carry on as the option is added, changed and dropped" with scenarios {

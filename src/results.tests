@@ -1,5 +1,6 @@
 import ./samples {
-  cantilever, equations_of, factor_in_memory, girder, joint_loads, random_frame, timber,
+  cantilever, clamped_girder, equations_of, factor_in_memory, girder, joint_loads, random_frame,
+  timber,
 }
 
 // The stiffnesses of the samples' `deck` section.
@@ -143,9 +144,7 @@ test "a joint may be out of balance by 1e-10 of the forces, either way, and no m
 
 test "extreme loads are calculated or refused" {
   expect solve(girder(0) + "support J0 x y z").movements == [[0.0; 6]]
-  expect solve(
-    "{girder(3)}support J0 x y z rx ry rz\nload J3 z {each("0", "1e-320")}"
-  ).movements[3][2] < 1e-300
+  expect solve("{clamped_girder(3)}load J3 z {each("0", "1e-320")}").movements[3][2] < 1e-300
   expect solve("{cantilever(20)}load J20 y 1.7e308") fails Rejected {
     loading: 0,
     fault: :untrustworthy(:overflow),
@@ -186,12 +185,12 @@ test "the beam that tilts most is named, however far they move" {
 }
 
 test "stretching is no tilt, however far it goes" {
-  expect solve("{girder(2)}support J0 x y z rx ry rz\nload J2 x {each("1e6", "-1e200")}") succeeds
+  expect solve("{clamped_girder(2)}load J2 x {each("1e6", "-1e200")}") succeeds
 }
 
 // The beam is 0.25 m long. Its tip turns by 90 mrad about each of two axes, so by 127 in all.
 test "a turn counts about each axis by itself" {
-  design = "{girder(1)}support J0 x y z rx ry rz\nload J1 ry {0.09 * upright / 0.25}\n"
+  design = "{clamped_girder(1)}load J1 ry {0.09 * upright / 0.25}\n"
   expect solve("{design}load J1 rz {-0.09 * sideways / 0.25}") succeeds
   expect solve("{design}load J1 rz {-0.101 * sideways / 0.25}") fails Rejected {
     loading: 0,
@@ -211,7 +210,7 @@ test "a stale block isn't taken for a structure that moves too far" {
 
 test "a cantilever of 5 m under a line load bends as the textbook says, in one beam or many" {
   count = each(1, 20)
-  var design = "{girder(count, 5.0 / F64(count))}support J0 x y z rx ry rz\ncase deck\n"
+  var design = "{clamped_girder(count, 5.0 / F64(count))}case deck\n"
   for n in 1..=count {
     design.add("line B{n} x 3\nline B{n} y 0.02\nline B{n} z -2\n")
   }

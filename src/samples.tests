@@ -47,10 +47,13 @@ pub fn girder(beams: Int, beam_length: F64 = 0.25) -> Text {
   text
 }
 
-// A girder that's clamped at J0, and has 1 kN at its tip. Every eight beams fill one block.
-pub fn cantilever(beams: Int) -> Text {
-  "{girder(beams)}support J0 x y z rx ry rz\nload J{beams} z -1\n"
+// A girder that's clamped at J0, and has no loads. Every eight beams fill one block.
+pub fn clamped_girder(beams: Int, beam_length: F64 = 0.25) -> Text {
+  "{girder(beams, beam_length)}support J0 x y z rx ry rz\n"
 }
+
+// A clamped girder with 1 kN at its tip.
+pub fn cantilever(beams: Int) -> Text { "{clamped_girder(beams)}load J{beams} z -1\n" }
 
 // A stable, irregular frame, whose joints are listed in no useful order. Beam Bn joins Jn rigidly
 // to an earlier joint, and the braces join any two.
