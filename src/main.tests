@@ -24,6 +24,25 @@ fn stopped(exit_code: Int, lines: [Str]) -> CommandResult {
   CommandResult { exit_code, stderr: lines.map(line => "bridge: {line}\n").join("") }
 }
 
+fn expect_report(design: Str, expected: Str, options: Str = "") {
+  with_design(design, () => {
+    result = run_command("design work {options}")
+    expect result.exit_code == 0 and result.stdout == expected
+  })
+}
+
+// The run ends with exit code 2 and this message, and no work file is made or changed.
+fn expect_mistake(design: Str, message: Str, options: Str = "") {
+  with_design(cantilever(1), () => {
+    has_work_file = each(false, true)
+    if has_work_file { expect run_command("design work").exit_code == 0 }
+    before = read_file_bytes("work")
+    write_file("design", design)
+    expect run_command("design work {options}") == stopped(2, [message])
+    expect read_file_bytes("work") == before
+  })
+}
+
 // The figures are worked out by hand, from the formulas in results.tests. The tie hangs a load of
 // 3 kN from the tip of a cantilever.
 test "the report has movements, beam forces and reactions" with scenarios {
@@ -185,7 +204,7 @@ test "a post that leans 15 mm in 3 m sways like an upright one" with scenarios {
     foot   -10.000  0.000  0.000  0.000  -30.000  0.150
 
     """
-  with_design(post_to("0 0.015 3"), () => expect run_command("design work").stdout == expected)
+  expect_report(post_to("0 0.015 3"), expected)
 }
 
 test "a post may lean by nearly a hundredth in x and in y at once" with scenarios {
@@ -204,7 +223,7 @@ test "a post may lean by nearly a hundredth in x and in y at once" with scenario
     foot   -10.000  0.000  0.000  0.000  -30.000  0.250
 
     """
-  with_design(post_to("0.025 0.025 3"), () => expect run_command("design work").stdout == expected)
+  expect_report(post_to("0.025 0.025 3"), expected)
 }
 
 test "a post that leans 45 mm in 3 m keeps its width level" with scenarios {
@@ -223,7 +242,7 @@ test "a post that leans 45 mm in 3 m keeps its width level" with scenarios {
     foot   -10.000  0.000  0.000  0.000  -30.000  0.450
 
     """
-  with_design(post_to("0 0.045 3"), () => expect run_command("design work").stdout == expected)
+  expect_report(post_to("0 0.045 3"), expected)
 }
 
 // Each change follows a run that was allowed this many blocks.
@@ -605,10 +624,10 @@ test "a bad design is refused before a work file is made" with scenarios {
 
 // Some editors show these loads on lines of their own, and others as part of the comment.
 test "loads that follow a comment and a bare CR aren't left out of a report" with scenarios {
-  with_design("{cantilever(1)}# The crowd\rload J1 z -18\rload J1 y 2\r", () => {
-    expect run_command("design work")
-      == stopped(2, ["line 9: there's a line break here that isn't LF or CR LF"])
-  })
+  expect_mistake(
+    "{cantilever(1)}# The crowd\rload J1 z -18\rload J1 y 2\r",
+    "line 9: there's a line break here that isn't LF or CR LF",
+  )
 }
 
 const simple_span = """
@@ -624,7 +643,7 @@ const simple_span = """
 
   """
 
-test "a # that follows a word is refused, and no work file is made or changed" with scenarios {
+test "a # that follows a word is refused" with scenarios {
   cases = """
     case dead
     weight timber 5
@@ -636,14 +655,10 @@ test "a # that follows a word is refused, and no work file is made or changed" w
     combination full 1.35 dead 0.9 wind#1 1.5 crowd
     """
   (loads, line) = each((cases, 17), ("load B z -10#snow", 10))
-  with_design(cantilever(1), () => {
-    if each(false, true) { expect run_command("design work").exit_code == 0 }
-    before = read_file_bytes("work")
-    write_file("design", "{simple_span}{loads}\n")
-    expect run_command("design work")
-      == stopped(2, ["line {line}: a # follows a word here, but a comment needs a space before it"])
-    expect read_file_bytes("work") == before
-  })
+  expect_mistake(
+    "{simple_span}{loads}\n",
+    "line {line}: a # follows a word here, but a comment needs a space before it",
+  )
 }
 
 test "any other # starts a comment, which may hold more of them" with scenarios {
@@ -849,9 +864,10 @@ test "each load case gets its own tables" with scenarios {
     B1       Mz   0.000   down     0.000   down
 
     """
-  with_design("{clamped_girder(1)}case down\nload J1 z -4\ncase \u{1b}pull\nload J1 x 6", () => {
-    expect run_command("design work").stdout == expected
-  })
+  expect_report(
+    "{clamped_girder(1)}case down\nload J1 z -4\ncase \u{1b}pull\nload J1 x 6",
+    expected,
+  )
 }
 
 test "the first loading that fails decides the message, and none is printed" with scenarios {
@@ -967,14 +983,7 @@ test "no load gets lost" with scenarios {
     ),
   )
 
-  with_design(design, () => expect run_command("design work") == stopped(2, [mistake]))
-}
-
-fn expect_report(design: Str, expected: Str) {
-  with_design(design, () => {
-    result = run_command("design work")
-    expect result.exit_code == 0 and result.stdout == expected
-  })
+  expect_mistake(design, mistake)
 }
 
 test "a cross beam bends between its joints" with scenarios {
@@ -1432,9 +1441,7 @@ const arm = """
 
 test "a misspelled first case gets all ten keywords" with scenarios {
   keywords = "material, section, joint, beam, support, load, case, line, weight or combination"
-  with_design("{arm}Case snow\n", () => {
-    expect run_command("design work") == stopped(2, ["line 7: expected {keywords}"])
-  })
+  expect_mistake("{arm}Case snow\n", "line 7: expected {keywords}")
 }
 
 const stayed_girder = """
@@ -1592,13 +1599,6 @@ test "a load case is shown without its factors, and the option redoes no block" 
   })
 }
 
-fn expect_case(design: Str, name: Str, expected: Str) {
-  with_design(design, () => {
-    result = run_command("design work --case {name}")
-    expect result.exit_code == 0 and result.stdout == expected
-  })
-}
-
 const snowy_arm = """
   {arm}case snow
   line AB z -2
@@ -1626,7 +1626,7 @@ test "the name means the load case, and not a combination that shares it" with s
     A      0.000  0.000  4.000  0.000  -4.000  0.000
 
     """
-  expect_case(snowy_arm, "snow", expected)
+  expect_report(snowy_arm, expected, options: "--case snow")
 }
 
 test "a load case whose factor is zero is shown in full" with scenarios {
@@ -1647,7 +1647,7 @@ test "a load case whose factor is zero is shown in full" with scenarios {
     A      -4.000  0.000  3.000  0.000  -6.000  0.000
 
     """
-  expect_case(snowy_arm, "parked", expected)
+  expect_report(snowy_arm, expected, options: "--case parked")
 }
 
 test "an empty load case shows zeros" with scenarios {
@@ -1668,19 +1668,12 @@ test "an empty load case shows zeros" with scenarios {
     A      0.000  0.000  0.000  0.000  0.000  0.000
 
     """
-  expect_case("{arm}case spare\ncase walker\nload B z -1\n", "spare", expected)
+  expect_report("{arm}case spare\ncase walker\nload B z -1\n", expected, options: "--case spare")
 }
 
-test "a name that's no load case's is refused, and no work file is made or changed" with scenarios {
+test "a name that's no load case's is refused" with scenarios {
   (design, name) = each((stayed_girder, "storm"), (stayed_girder, "Crowd"), (arm, "crowd"))
-  with_design(cantilever(1), () => {
-    if each(false, true) { expect run_command("design work").exit_code == 0 }
-    before = read_file_bytes("work")
-    write_file("design", design)
-    expect run_command("design work --case {name}")
-      == stopped(2, ["the design has no load case named {name}"])
-    expect read_file_bytes("work") == before
-  })
+  expect_mistake(design, "the design has no load case named {name}", options: "--case {name}")
 }
 
 test "a mistake in the design comes before a wrong name, and a right one doesn't hide it"
@@ -1691,9 +1684,7 @@ test "a mistake in the design comes before a wrong name, and a right one doesn't
     ("case a", "the design has no beams"),
   )
 
-  with_design(design, () => {
-    expect run_command("design work --case {each("a", "absent")}") == stopped(2, [mistake])
-  })
+  expect_mistake(design, mistake, options: "--case {each("a", "absent")}")
 }
 
 test "any load case is shown as the model has it, whatever the other loads are" (
