@@ -8,23 +8,36 @@ import server/scenarios {
   write_file,
 }
 import ./fingerprints
-import ./frame_model { Frame, Member, Node, Row, largest }
+import ./frame_model { Frame, Member, Node, largest }
 import ./loading_model { Study }
 import ./random_frames { Change }
 import ./records
 import ./samples {
   cantilever, clamped_girder, equations_of, factor_in_memory, girder, swing_bridge, timber, walkway,
 }
+import ./end_to_end/designs {
+  arm, cross_beam, crowds, footbridge, footbridge_cases, stayed_girder, two_spans,
+}
+import ./end_to_end/model_checks {
+  FewNodes, NodeCount, check_against_model, expect_report_of, expect_stiffened_report_of,
+  expect_tables, stiffening_for,
+}
 
-fn with_design(text: Str, scene: fn()) {
+// Runs the scene on a machine that has this text in the file `design`.
+pub fn with_design(text: Str, scene: fn()) {
   scenarios.run(main, autostart: false, files: [("design", text)], scene)
 }
 
-fn stopped(exit_code: Int, lines: [Str]) -> CommandResult {
+// A run that printed no report, and these lines on standard error.
+pub fn stopped(exit_code: Int, lines: [Str]) -> CommandResult {
   CommandResult { exit_code, stderr: lines.map(line => "bridge: {line}\n").join("") }
 }
 
-fn expect_report(design: Str, expected: Str, options: Str = "") {
+pub fn moved_too_far(what: Str) -> Text {
+  "the structure is unstable because its loads move it too far: {what}"
+}
+
+pub fn expect_report(design: Str, expected: Str, options: Str = "") {
   with_design(design, () => {
     result = run_command("design work {options}")
     expect result.exit_code == 0 and result.stdout == expected
@@ -32,7 +45,7 @@ fn expect_report(design: Str, expected: Str, options: Str = "") {
 }
 
 // The run ends with exit code 2 and this message, and no work file is made or changed.
-fn expect_mistake(design: Str, message: Str, options: Str = "") {
+pub fn expect_mistake(design: Str, message: Str, options: Str = "") {
   with_design(cantilever(1), () => {
     has_work_file = each(false, true)
     if has_work_file { expect run_command("design work").exit_code == 0 }
@@ -41,6 +54,14 @@ fn expect_mistake(design: Str, message: Str, options: Str = "") {
     expect run_command("design work {options}") == stopped(2, [message])
     expect read_file_bytes("work") == before
   })
+}
+
+// The words of the first line that begins with these.
+pub fn row_of(report: Str, start: [Str]) -> List<Str> {
+  report.lines()
+      .map(line => line.words().list())
+      .first_where(words => words.first_items(start.size) == start)
+    else panic("it's reported")
 }
 
 // The figures are worked out by hand, from the formulas in results.tests. The tie hangs a load of
@@ -86,60 +107,6 @@ test "the report has movements, beam forces and reactions" with scenarios {
       == CommandResult { stdout: expected, stderr: "bridge: keeping 1 of 1 block\n" }
   })
 }
-
-// Each figure has to be the model's, to the last digit that's printed.
-fn expect_report_of(frame: Frame, result: CommandResult) {
-  expect result.exit_code == 0
-  expect_tables(result.stdout.split_text("\n\n").list(), frame.report())
-}
-
-fn expect_tables(tables: [Str], rows: [Row]) {
-  lines = tables.flat_map(part => copy part.lines()[2..])
-  expect lines.size == rows.size
-  for at, row in rows {
-    words = lines[at].words().list()
-    expect words[0] == row.name and words.size == 1 + row.figures.size
-    for column, figure in row.figures {
-      match figure {
-        some(value) => expect words[1 + column].to_float() is some(it) and it.is_near(value, 6e-4)
-        none => expect words[1 + column] == "-"
-      }
-    }
-  }
-}
-
-// The drawn frames move too far. This is the least power of four that stiffens one enough, and such
-// a factor changes no digit of the arithmetic.
-fn stiffening_for(frame: Frame) -> F64 {
-  excess = frame.excess()
-  var factor = 1.0
-  while largest(excess.tilts + excess.turns) > 0.99 * factor { factor *= 4.0 }
-  factor
-}
-
-// A stiffened frame's report has fewer digits of its movements, so those are compared unrounded
-// too.
-fn expect_stiffened_report_of(frame: Frame, factor: F64, result: CommandResult) {
-  expect_report_of(frame.stiffened(factor), result)
-
-  equations = equations_of(frame.stiffened(factor).design())
-  done = factor_in_memory(equations)
-  rows = frame.report()
-  for joint, movement in results.find(equations, index => done[index])[0].movements {
-    for at, figure in rows[joint].figures {
-      if figure is some(value) { expect (movement[at] * 1000.0 * factor).is_near(value, 6e-4) }
-    }
-  }
-}
-
-fn check_against_model(frame: Frame) {
-  factor = stiffening_for(frame)
-  with_design(frame.stiffened(factor).design(), () => {
-    expect_stiffened_report_of(frame, factor, run_command("design work"))
-  })
-}
-
-type NodeCount = Int where 2 <= it <= 30
 
 test "the report of any frame is an independent model's" (seed: Int, nodes: NodeCount)
     with scenarios {
@@ -277,8 +244,6 @@ test "after any changes and pauses, the report is the model's and the file is a 
   })
 }
 
-const footbridge: [u8] = embed "../examples/footbridge.txt"
-
 test "the example's chords carry about the moment at midspan" with scenarios {
   with_design(footbridge.utf8_lossy(), () => {
     lines =
@@ -401,10 +366,6 @@ test "a movement that only the stability check finds is named" with scenarios {
     expect result.exit_code == 1 and result.stdout == ""
     expect result.stderr.ends_with("next to nothing holds joint J527 in y\n")
   })
-}
-
-fn moved_too_far(what: Str) -> Text {
-  "the structure is unstable because its loads move it too far: {what}"
 }
 
 test "two rods whose only kink is a rounded millimeter get no figures" with scenarios {
@@ -934,43 +895,6 @@ test "the first combination that moves a plank too far is named" with scenarios 
   })
 }
 
-const two_spans = """
-  material GL24h 11500 650
-  section girder rectangle 200 600
-  joint A 0 0 0
-  joint B 8 0 0
-  joint C 14 0 0
-  beam left A B GL24h girder
-  beam right B C GL24h girder
-  support A x y z rx
-  support B y z
-  support C y z
-
-  """
-
-const crowds = """
-  case dead
-  weight GL24h 4.2
-  line left z -0.7
-  line right z -0.7
-  case crowd1
-  line left z -4.8
-  case crowd2
-  line right z -4.8
-
-  """
-
-const cross_beam = """
-  material GL24h 11500 650
-  section cross rectangle 160 280
-  joint A 0 0 0
-  joint B 0 2.4 0
-  beam cross A B GL24h cross
-  support A x y z ry
-  support B x z
-
-  """
-
 test "no load gets lost" with scenarios {
   (design, mistake) = each(
     (
@@ -1373,8 +1297,6 @@ fn expect_greatest(study: Study, by_loading: [F64], figure: F64, from: Str) {
     and by_loading[..n].all(value => value < figure - 4.99e-4)
 }
 
-type FewNodes = Int where 2 <= it <= 12
-
 test "any loadings get the model's tables and envelope, and redo no block" (
   seed: Int,
   nodes: FewNodes,
@@ -1402,16 +1324,6 @@ test "an interrupted run with combinations ends with the same bytes" with scenar
   with_design("{clamped_girder(9)}{loads}{combinations}", () => check_interruptions())
 }
 
-const footbridge_cases: [u8] = embed "../examples/footbridge-cases.txt"
-
-// The words of the first line that begins with these.
-fn row_of(report: Str, start: [Str]) -> List<Str> {
-  report.lines()
-      .map(line => line.words().list())
-      .first_where(words => words.first_items(start.size) == start)
-    else panic("it's reported")
-}
-
 test "the example with load cases keeps the plain one's blocks, and its cross beams bend"
     with scenarios {
   with_design(footbridge.utf8_lossy(), () => {
@@ -1429,50 +1341,10 @@ test "the example with load cases keeps the plain one's blocks, and its cross be
   })
 }
 
-const arm = """
-  material timber 11500 650
-  section arm rectangle 100 300
-  joint A 0 0 0
-  joint B 2 0 0
-  beam AB A B timber arm
-  support A x y z rx ry rz
-
-  """
-
 test "a misspelled first case gets all ten keywords" with scenarios {
   keywords = "material, section, joint, beam, support, load, case, line, weight or combination"
   expect_mistake("{arm}Case snow\n", "line 7: expected {keywords}")
 }
-
-const stayed_girder = """
-  material timber 11500 650
-  material steel 210000 81000
-  section girder rectangle 200 400
-  section rod round 20
-  joint A 0 0 0
-  joint B 4 0 0
-  joint C 8 0 0
-  joint D 0 0 3
-  beam AB A B timber girder
-  beam BC B C timber girder
-  beam stay D B steel rod pinned
-  support A x y z rx
-  support C y z
-  support D x y z
-  case dead
-  weight timber 5
-  weight steel 78.5
-  load B z -2
-  case crowd
-  line AB z -6
-  line BC z -6
-  case wind
-  line AB y 0.7
-  line BC y 0.7
-  combination full 1.35 dead 1.5 crowd
-  combination storm 0.8 dead 1.5 wind 0 crowd
-
-  """
 
 test "a load case is shown without its factors, and the option redoes no block" with scenarios {
   crowd = """
