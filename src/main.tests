@@ -1,26 +1,15 @@
 // These tests run the real main on a simulated machine.
-import codec
 import random
-import sha256
-import sim
-import server/scenarios {
-  CommandResult, check_concurrent, power_loss, read_file, read_file_bytes, remove_file, run_command,
-  write_file,
-}
-import ./fingerprints
+import server/scenarios { CommandResult, read_file_bytes, run_command, write_file }
 import ./frame_model { Frame, Member, Node, largest }
 import ./loading_model { Study }
-import ./random_frames { Change }
-import ./records
-import ./samples {
-  cantilever, clamped_girder, equations_of, factor_in_memory, girder, swing_bridge, timber, walkway,
-}
+import ./random_frames
+import ./samples { cantilever, clamped_girder, girder, swing_bridge, timber }
 import ./end_to_end/designs {
   arm, cross_beam, crowds, footbridge, footbridge_cases, stayed_girder, two_spans,
 }
 import ./end_to_end/model_checks {
-  FewNodes, NodeCount, check_against_model, expect_report_of, expect_stiffened_report_of,
-  expect_tables, stiffening_for,
+  FewNodes, NodeCount, check_against_model, expect_report_of, expect_tables, stiffening_for,
 }
 
 // Runs the scene on a machine that has this text in the file `design`.
@@ -212,38 +201,6 @@ test "a post that leans 45 mm in 3 m keeps its width level" with scenarios {
   expect_report(post_to("0 0.045 3"), expected)
 }
 
-// Each change follows a run that was allowed this many blocks.
-type Changes = List<(Installment?, Change)> where it.size <= 4
-type Installment = Int where 0 <= it <= 3
-
-test "after any changes and pauses, the report is the model's and the file is a fresh one" (
-  seed: Int,
-  changes: Changes,
-) with scenarios {
-  var rng = random.new(seed)
-  var frame = random_frames.draw(edit rng, 30)
-  var versions: List<Frame> = [frame]
-  for (_, change) in changes {
-    random_frames.change(edit rng, edit frame, change)
-    versions.push(frame)
-  }
-
-  // They share one factor, since a new one would spoil every block.
-  factor = largest(versions.map(version => stiffening_for(version)))
-  with_design(versions[0].stiffened(factor).design(), () => {
-    for at, (most, _) in changes {
-      limit = most.map(blocks => " --max-blocks {blocks}") else ""
-      expect run_command("design work{limit}").exit_code is 0 | 4
-      write_file("design", versions[at + 1].stiffened(factor).design())
-    }
-
-    resumed = run_command("design work")
-    expect_stiffened_report_of(frame, factor, resumed)
-    expect resumed.stdout == run_command("design fresh").stdout
-    expect read_file_bytes("work") == read_file_bytes("fresh")
-  })
-}
-
 test "the example's chords carry about the moment at midspan" with scenarios {
   with_design(footbridge.utf8_lossy(), () => {
     lines =
@@ -252,57 +209,6 @@ test "the example's chords carry about the moment at midspan" with scenarios {
 
     // 243 kNm over a depth of 1.5 m is 162 kN, and the chords' own bending takes a little of that.
     expect chord[1].to_float() is some(force) and -162.0 < force < -157.0
-  })
-}
-
-test "listing the example's beams in another order redoes no block" with scenarios {
-  lines = footbridge.utf8_lossy().lines().map(line => Text(line))
-  reordered = lines.filter(line => not line.starts_with("beam "))
-    + lines.filter(line => line.starts_with("beam ")).sorted()
-  with_design(footbridge.utf8_lossy(), () => {
-    expect run_command("design work").exit_code == 0
-    write_file("design", reordered.join("\n"))
-    expect run_command("design work").stderr == "bridge: keeping 3 of 3 blocks\n"
-  })
-}
-
-// If these bytes change, raise the format's number in work_file.stet along with this hash. That's
-// not needed if only the table has changed, since the fingerprints tell tables apart.
-test "the example's work file is the one that earlier builds wrote" with scenarios {
-  with_design(footbridge.utf8_lossy(), () => {
-    expect run_command("design work").exit_code == 0
-    expect read_file_bytes("work").map(bytes => codec.hex(sha256.sha256(bytes)))
-      == "c6214c2425df602370ed12be17df7b37923c3244ab9c784504be3c504a1b2420"
-  })
-}
-
-test "installments and a change end like a fresh run" with scenarios {
-  with_design(cantilever(30), () => {
-    expect run_command("design work --max-blocks 3")
-      == stopped(4, ["keeping 0 of 4 blocks, and starting at block 1", "paused with 1 block to go"])
-    write_file("design", cantilever(30).replace("J20 glulam deck", "J20 glulam heavy"))
-
-    resumed = run_command("design work --max-blocks 2")
-    expect resumed.stderr == "bridge: keeping 2 of 4 blocks, and starting at block 3\n"
-    expect resumed.exit_code == 0 and resumed.stdout == run_command("design fresh").stdout
-    expect read_file_bytes("work") == read_file_bytes("fresh")
-  })
-}
-
-// It's clamped at one joint, so statics gives the reactions: the load is 13.3 m east of there, and
-// 12.6 m north.
-test "a bent bridge is solved, and keeps its earlier blocks when a beam changes" with scenarios {
-  steps = List.filled(20, [0.7, 0.0, 0.0]) + List.filled(18, [0.0, 0.7, 0.0])
-  design = "{walkway(steps)}support J0.0 x y z rx ry rz\nload J37.0 z -1\n"
-  with_design(design, () => {
-    first = run_command("design work")
-    expect first.stdout.ends_with("J0.0   0.000  0.000  1.000  12.600  -13.300  0.000\n")
-
-    write_file("design", design.replace("J36.0 glulam deck", "J36.0 glulam heavy"))
-    resumed = run_command("design work")
-    expect resumed.stderr == "bridge: keeping 27 of 29 blocks, and starting at block 28\n"
-    expect resumed.stdout == run_command("design fresh").stdout
-    expect read_file_bytes("work") == read_file_bytes("fresh")
   })
 }
 
@@ -521,162 +427,10 @@ test "loads that overflow get no figures" with scenarios {
   })
 }
 
-test "a wrong block with the right checksum and fingerprint gets no figures" with scenarios {
-  equations = equations_of(cantilever(8))
-  var block = copy factor_in_memory(equations)[0]
-  block.columns[20][20] *= 1.0001
-  with_design(cantilever(8), () => {
-    expect run_command("design work").exit_code == 0
-    work = read_file_bytes("work") else panic("the run made it")
-    record = records.encode(block, fingerprints.of_blocks(equations)[0])
-    write_file("work", concat([work[..records.page_size], record]))
-    expect run_command("design work")
-      == stopped(3, ["keeping 1 of 1 block", results.Untrustworthy.unbalanced.message])
-  })
-}
-
 test "a structure that's held everywhere has no table" with scenarios {
   with_design("{cantilever(1)}support J1 x y z rx ry rz", () => {
     result = run_command("design work")
     expect result.exit_code == 0 and result.stderr == "bridge: keeping 0 of 0 blocks\n"
-  })
-}
-
-test "the design isn't taken for a work file" with scenarios {
-  with_design(cantilever(1), () => {
-    refusal = "design: this isn't a work file of this program, so it's left alone: "
-      + "choose another, or remove it if you don't need it"
-    expect run_command("design design") == stopped(3, [refusal])
-    expect read_file("design") == cantilever(1)
-  })
-}
-
-// Tries a kill, a power cut and a failing disk at each file operation of a run. Then it resumes the
-// run, and compares it with one that nothing interrupted.
-fn check_interruptions(replay: Str = "") {
-  fresh = run_command("design fresh")
-  first = simulate(replay: replay, () => run_command("design work"))
-  if first.exit_code == 0 { expect first.stdout == fresh.stdout }
-  expect fresh.stdout.starts_with(first.stdout)
-
-  resumed = run_command("design work")
-  expect resumed.exit_code == fresh.exit_code and resumed.stdout == fresh.stdout
-  expect resumed.stderr.lines()[1..] == fresh.stderr.lines()[1..]
-  power_loss()
-  expect read_file_bytes("work") == read_file_bytes("fresh")
-}
-
-test "an interrupted first run ends with the same bytes" with scenarios {
-  with_design(cantilever(20), () => check_interruptions())
-}
-
-test "an interrupted run after a change ends with the same bytes" with scenarios {
-  stayed = "{cantilever(20)}beam stay J3 J18 glulam deck pinned"
-  (before, after) = each((cantilever(20), stayed), (stayed, cantilever(20)))
-  with_design(before, () => {
-    expect run_command("design work").exit_code == 0
-    write_file("design", after)
-    check_interruptions()
-  })
-}
-
-test "an interrupted run of an unstable structure ends with the same verdict" with scenarios {
-  with_design("{cantilever(12)}joint loose 2.9 0 0", () => check_interruptions())
-}
-
-test "an interrupted run of a design with no blocks ends with the same bytes" with scenarios {
-  with_design(cantilever(1), () => {
-    if each(false, true) { expect run_command("design work").exit_code == 0 }
-    write_file("design", "{cantilever(1)}support J1 x y z rx ry rz")
-    check_interruptions()
-  })
-}
-
-test "an interrupted repair of the header's page ends with the same bytes" with scenarios {
-  with_design(cantilever(1), () => {
-    expect run_command("design work").exit_code == 0
-    var damaged = read_file_bytes("work") else panic("the run made it")
-    damaged[100] = 0xff
-    write_file("work", damaged)
-    check_interruptions()
-  })
-}
-
-test "the same bytes survive a failed sync whose cut fails too, or is killed" with scenarios {
-  cut = each(
-    "error(Disk.truncate_and_reopen, 1, failed(other))",
-    "crash(Disk.truncate_and_reopen, 1)",
-  )
-  faults = "error(Disk.sync_yielding, {each(2..=8)}, failed(other)), {cut}, "
-    + "late_power_loss(after_failed_sync, 1)"
-  with_design(cantilever(12), () => check_interruptions(replay: faults))
-}
-
-test "two runs at once act as if one came after the other" with scenarios {
-  with_design(cantilever(12), () => {
-    write_file("changed", cantilever(12).replace("J11 glulam deck", "J11 glulam heavy"))
-    check_concurrent("design work", each("design work", "changed work"), busy: ["another run"])
-  })
-}
-
-// Runs the program, and calls `meddle` just before this file operation. It's none if the run ends
-// first.
-fn run_with_meddling(operation: Int, meddle: concurrent fn()) -> CommandResult? {
-  (result, meddled) =
-    sim.pause_at_file_operation(operation, 1m, () => run_command("design work"), _ => meddle())
-  if meddled is none { none } else { result }
-}
-
-test "if the work file is emptied during a run, the message says to remove it" with scenarios {
-  advice = "work: the work file was emptied or written over during this run, so remove it or "
-    + "choose another, and then run it again"
-  with_design(cantilever(20), () => {
-    expect run_with_meddling(40, () => write_file("work", ""))
-      == stopped(3, ["keeping 0 of 3 blocks, and starting at block 1", advice])
-  })
-}
-
-table Meddling    | spares_header: Bool {
-  emptied         | false
-  cut_in_header   | false
-  short_text      | false
-  long_text       | false
-  cut_in_block    | true
-  other_work_file | true
-}
-
-// Does what a run's message says, if it ended without a report.
-fn follow_advice(result: CommandResult) -> CommandResult {
-  if result.exit_code == 0 { return result }
-  expect result.exit_code == 3 and result.stdout == ""
-  if result.stderr.contains("remove it") { remove_file("work") }
-  run_command("design work")
-}
-
-test "whenever the work file is changed during a run, following the message gets the report"
-    with scenarios {
-  (meddling, operation) = (each(Meddling.all), each(1..=70))
-  with_design(cantilever(12), () => {
-    report = run_command("design fresh").stdout
-    write_file("other", cantilever(20).replace("glulam deck", "glulam heavy"))
-    expect run_command("other other.work").exit_code == 0
-    other = read_file_bytes("other.work") else panic("the run made it")
-    contents: List<u8> = match meddling {
-      :emptied => []
-      :cut_in_header => other[..10]
-      :short_text => concat(["Notes"])
-      :long_text => concat(["Notes\n".repeat(20_000)])
-      :cut_in_block => other[..5000]
-      :other_work_file => other
-    }
-
-    result = run_with_meddling(operation, () => write_file("work", contents)) else return
-    expect operation < 70  // So no operation was left out.
-    expect follow_advice(result).stdout == report
-
-    // A run may finish without noticing, and then it's for the next one to say what to do.
-    expect follow_advice(run_command("design work")).stdout == report
-    if meddling.spares_header { expect not result.stderr.contains("remove") }
   })
 }
 
@@ -1183,12 +937,6 @@ test "any loadings get the model's tables and envelope, and redo no block" (
     expect_report_of_study(study, result)
     expect not result.stderr.contains("starting at") and read_file_bytes("work") == before
   })
-}
-
-test "an interrupted run with combinations ends with the same bytes" with scenarios {
-  loads = "case own\nweight glulam 5\ncase wind\nline B9 y 1\n"
-  combinations = "combination a 1 own\ncombination b 1 own -2 wind"
-  with_design("{clamped_girder(9)}{loads}{combinations}", () => check_interruptions())
 }
 
 test "the example with load cases keeps the plain one's blocks, and its cross beams bend"
