@@ -79,6 +79,37 @@ test "a loose moment is reported unless a weak pivot or a pause comes first" wit
   })
 }
 
+test "a loose moment is reported by the first installment that gets past its place" with scenarios {
+  start = "keeping 0 of 3 blocks, and starting at block 1"
+  with_design("{cantilever(18)}{hook}load hook ry 1", () => {
+    expect run_command("design work --max-blocks 0")
+      == stopped(4, [start, "paused with 3 blocks to go"])
+    expect run_command("design work --max-blocks 1") == stopped(1, [start, loose_hook])
+  })
+}
+
+// J1 to J8 fill the first block, and the hook comes next. One more support moves it into that
+// block.
+test "a loose moment right after a finished block waits for the next installment" with scenarios {
+  (line, exit_code, verdict) =
+    each(("", 4, "paused with 2 blocks to go"), ("support J1 x", 1, loose_hook))
+  held_hook = "{hook.replace("0.5 0 -1", "2.1 0 -1")}support hook z\n"
+  with_design("{cantilever(20)}{held_hook}load hook ry 1\n{line}", () => {
+    expect run_command("design work --max-blocks 1")
+      == stopped(exit_code, ["keeping 0 of 3 blocks, and starting at block 1", verdict])
+  })
+}
+
+// The tie is level, so nothing holds the hook in z either.
+test "a weak pivot right before a loose moment is reported in its place" with scenarios {
+  with_design("{cantilever(20)}{hook.replace("0.5 0 -1", "0.5 1 0")}load hook ry 1", () => {
+    expect run_command("design work") == stopped(1, [
+      "keeping 0 of 3 blocks, and starting at block 1",
+      loose_hook.replace("in ry", "in z"),
+    ])
+  })
+}
+
 test "moments that cancel on a joint that has no angle get the report" with scenarios {
   expected = """
     Movements (mm, mrad)

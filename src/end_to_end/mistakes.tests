@@ -1,7 +1,7 @@
 // Mistakes in a design, or in the name after --case. design_file.tests has every message.
 import server/scenarios { read_file, run_command, write_file }
 import ../main { expect_mistake, expect_report, stopped, with_design }
-import ../samples { cantilever, girder }
+import ../samples { cantilever }
 import ./designs { arm, cross_beam, crowds, stayed_girder, two_spans }
 
 const simple_span = """

@@ -17,6 +17,16 @@ const snowy_arm = """
   combination snow 1.5 snow 0 parked
   """
 
+const arm_with_crane = """
+  {arm}case walker
+  load B z -1
+  case wind
+  line AB y 0.4
+  case crane
+  load B z -400
+  combination all 1 walker 1.5 wind 0.01 crane
+  """
+
 test "a load case is shown without its factors, and the option redoes no block" with scenarios {
   crowd = """
     Load case crowd
@@ -205,6 +215,27 @@ test "an empty load case shows zeros" with scenarios {
   expect_report("{arm}case spare\ncase walker\nload B z -1\n", expected, options: "--case spare")
 }
 
+test "if the option is given twice, the last one counts" with scenarios {
+  expected = """
+    Load case wind
+
+    Movements (mm, mrad)
+    joint      x      y      z     rx     ry     rz
+    A      0.000  0.000  0.000  0.000  0.000  0.000
+    B      0.000  2.832  0.000  0.000  0.000  1.855
+
+    Beam forces (kN, kNm)
+    beam     N1     N2     Vy1    Vy2    Vz1    Vz2      T    My1    My2    Mz1    Mz2   |My|   |Mz|
+    AB    0.000  0.000  -0.800  0.000  0.000  0.000  0.000  0.000  0.000  0.800  0.000  0.000  0.800
+
+    Reactions (kN, kNm)
+    joint      x       y      z     rx     ry      rz
+    A      0.000  -0.800  0.000  0.000  0.000  -0.800
+
+    """
+  expect_report(arm_with_crane, expected, options: "--case walker --case wind")
+}
+
 test "any load case is shown as the model has it, whatever the other loads are" (
   seed: Int,
   nodes: FewNodes,
@@ -262,6 +293,15 @@ test "a load case that fails by itself isn't shown, and doesn't stop another" wi
         == stopped(exit_code, ["keeping 1 of 1 block", "load case b: {verdict}"])
     },
   )
+}
+
+test "a load case that only a small factor keeps within the limits isn't shown" with scenarios {
+  with_design(arm_with_crane, () => {
+    expect run_command("design work --case crane") == stopped(1, [
+      "keeping 0 of 1 block, and starting at block 1",
+      "load case crane: {moved_too_far("beam AB tilts most")}",
+    ])
+  })
 }
 
 test "installments carry on as the option is added, changed and dropped" with scenarios {

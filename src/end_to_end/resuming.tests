@@ -6,7 +6,7 @@ import server/scenarios { read_file_bytes, run_command, write_file }
 import ../frame_model { Frame, largest }
 import ../main { stopped, with_design }
 import ../random_frames { Change }
-import ../samples { cantilever, walkway }
+import ../samples { cantilever, clamped_girder, walkway }
 import ./designs { footbridge }
 import ./model_checks { expect_stiffened_report_of, stiffening_for }
 
@@ -24,6 +24,22 @@ test "installments and a change end like a fresh run" with scenarios {
     expect resumed.stderr == "bridge: keeping 2 of 4 blocks, and starting at block 3\n"
     expect resumed.exit_code == 0 and resumed.stdout == run_command("design fresh").stdout
     expect read_file_bytes("work") == read_file_bytes("fresh")
+  })
+}
+
+test "a lighter last beam keeps the blocks of an earlier installment" with scenarios {
+  design = "{clamped_girder(18)}load J18 z -2\n"
+    .replace("10000 500", "11500 650")
+    .replace("rectangle 100 300", "rectangle 120 320\nsection light rectangle 100 180")
+  with_design(design, () => {
+    expect run_command("design work --max-blocks 2")
+      == stopped(4, ["keeping 0 of 3 blocks, and starting at block 1", "paused with 1 block to go"])
+
+    write_file("lighter", design.replace("J18 glulam deck", "J18 glulam light"))
+    resumed = run_command("lighter work --max-blocks 1")
+    expect resumed.stderr == "bridge: keeping 2 of 3 blocks, and starting at block 3\n"
+    expect resumed.exit_code == 0 and resumed.stdout == run_command("lighter fresh").stdout
+    expect resumed.stdout.contains("J18    0.000  0.000  -16.597  0.000  5.469  0.000\n")
   })
 }
 

@@ -5,6 +5,7 @@ import ../frame_model { largest }
 import ../main { moved_too_far, stopped, with_design }
 import ../random_frames
 import ../samples { cantilever, clamped_girder, girder, swing_bridge }
+import ./designs { arm }
 import ./model_checks { NodeCount, expect_report_of }
 
 type Gauge = tilt | turn
@@ -219,6 +220,21 @@ test "loads that overflow get no figures" with scenarios {
       "keeping 0 of 1 block, and starting at block 1",
       "the loads are too large to calculate",
     ])
+  })
+}
+
+// The movements and the reactions fit in floating point, but working out the shear overflows.
+test "a beam's force that overflows only counts as such in a design with load cases"
+    with scenarios {
+  (case, exit_code, verdict) = each(
+    ("", 1, moved_too_far("beam AB tilts most")),
+    ("case a\n", 2, "loading a: the loads are too large to calculate"),
+  )
+
+  hard_arm = arm.replace("11500 650", "1e20 1e20")
+  with_design("{hard_arm}support B ry\n{case}load B z -1e308", () => {
+    expect run_command("design work")
+      == stopped(exit_code, ["keeping 0 of 1 block, and starting at block 1", verdict])
   })
 }
 
