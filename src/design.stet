@@ -84,6 +84,16 @@ pub data Design {
   singled_out: Size? = none,  // an index into the loadings, if only that one is to be reported
 }
 
+// Whether each joint has a beam that isn't pinned.
+pub fn Design.find_rigid_joints(self) -> List<Bool> {
+  var is_rigid = List.filled(@joints.size, false)
+  for beam in @beams {
+    if not beam.is_pinned { (is_rigid[beam.start], is_rigid[beam.end]) = (true, true) }
+  }
+
+  is_rigid
+}
+
 pub fn Design.has_cases(self) -> Bool { @loadings[0].name is not none }
 
 // Adds the load case of this name as one more loading, and the only one to report. The others stay,

@@ -1,8 +1,8 @@
 // Gives each of a design's unknown movements an equation, and builds the stiffness table's blocks.
-import math
+// None of this depends on the loads.
 import ./beams
 import ./blocks { Block, Column, Shape, height }
-import ./design { Beam, Design, Direction, JointLoad, JointValues }
+import ./design { Beam, Design, Direction, JointValues }
 import ./joint_order
 
 // Rounding leaves about 1e-16 of a joint's stiffness where there's really none. A structure that
@@ -12,106 +12,44 @@ pub const least_stiffness_share = 1e-12
 
 pub data Unknown { joint: Size, direction: Direction }
 
-// A moment on a joint that has no angle, and the number of equations that come before that place.
-type LooseMoment { unknown: Unknown, position: Size }
-
 pub type Equations {
   pub readonly design: Design,
+  pub readonly joint_order: List<Size>,  // the joints, as they get their equations
   pub readonly unknowns: List<Unknown>,  // by equation
   pub readonly shapes: List<Shape> = [],
   numbers: List<[Int?; 6]>,  // each joint's equations, by Direction
   beams_by_block: List<List<Size>> = [],
   joint_stiffness: JointValues,
-  first_loose_moment: LooseMoment?,
 }
   claim every index, shape in @shapes { shape.index == index }
 
 pub fn Equations.new(take design: Design) -> Equations {
-  is_rigid = find_rigid_joints(design)
-  moments = cancel_loose_moments(edit design, is_rigid)
-  (unknowns, first_loose_moment) = find_unknowns(design, is_rigid, moments)
+  order = joint_order.along_sweep(design.joints.map(joint => joint.position))
+  unknowns = find_unknowns(design, order)
   var numbers: List<[Int?; 6]> = List.filled(design.joints.size, [none; 6])
   for equation, unknown in unknowns { numbers[unknown.joint][Int(unknown.direction)] = equation }
 
   beam_order = order_of_sums(design)
   joint_stiffness = find_joint_stiffness(design, beam_order)
-  var equations = Equations { design, unknowns, numbers, joint_stiffness, first_loose_moment }
+  var equations = Equations { design, joint_order: order, unknowns, numbers, joint_stiffness }
   equations.cut_into_blocks(beam_order)
   equations
 }
 
-fn find_rigid_joints(design: Design) -> List<Bool> {
-  var is_rigid = List.filled(design.joints.size, false)
-  for beam in design.beams {
-    if not beam.is_pinned { (is_rigid[beam.start], is_rigid[beam.end]) = (true, true) }
-  }
-
-  is_rigid
-}
-
-// A joint that only has pinned beams has no angle to find. That holds even if a moment acts on it,
-// since a change to the loads mustn't change the table.
-fn find_unknowns(
-  design: Design,
-  is_rigid: [Bool],
-  moments: Set<Unknown>,
-) -> (List<Unknown>, LooseMoment?) {
+// A joint that only has pinned beams has no angle to find.
+fn find_unknowns(design: Design, order: [Size]) -> List<Unknown> {
+  is_rigid = design.find_rigid_joints()
   var unknowns = List<Unknown>()
-  var first_loose: LooseMoment? = none
-  for index in joint_order.along_sweep(design.joints.map(joint => joint.position)) {
-    joint = design.joints[index]
+  for joint in order {
     for at, direction in Direction.all {
-      if joint.is_held[at] { continue }
-      unknown = Unknown { joint: index, direction }
-      if not direction.is_rotation or is_rigid[index] {
-        unknowns.push(unknown)
-      } else if first_loose is none and moments.has(unknown) {
-        first_loose = LooseMoment { unknown, position: unknowns.size }
+      if design.joints[joint].is_held[at] { continue }
+      if not direction.is_rotation or is_rigid[joint] {
+        unknowns.push(Unknown { joint, direction })
       }
     }
   }
 
-  (unknowns, first_loose)
-}
-
-// Looks at each load case's moments that neither a beam nor a support resists. It removes those
-// that cancel, so that no factor can make them overflow, and returns the places of the others.
-fn cancel_loose_moments(edit design: Design, is_rigid: [Bool]) -> Set<Unknown> {
-  var places = Set<Unknown>()
-  for edit case in design.cases {
-    var loose = Map<Unknown, List<F64>>()
-    for load in case.joint_loads {
-      is_resisted = is_rigid[load.joint] or design.joints[load.joint].is_held[Int(load.direction)]
-      if load.direction.is_rotation and not is_resisted {
-        loose.get_or_insert(place_of(load), []).push(load.amount)
-      }
-    }
-
-    var canceled = Set<Unknown>()
-    for place, amounts in loose {
-      if cancel_out(amounts) { canceled.add(place) } else { places.add(place) }
-    }
-
-    case.joint_loads.retain(load => not canceled.has(place_of(load)))
-  }
-
-  places
-}
-
-fn place_of(load: JointLoad) -> Unknown { Unknown { joint: load.joint, direction: load.direction } }
-
-// Whether the sum's size is at most 1e-12 of the sizes added up. Scaling by a power of two keeps
-// both from overflowing, and exact sums don't depend on the order or the number of the lines.
-fn cancel_out(amounts: [F64]) -> Bool {
-  largest = amounts.max_by(amount => amount.abs()) else return true
-  scaled = amounts.map(amount => amount.ldexp(-largest.frexp().1))
-  math.exact_sum(scaled).abs() * 1e12 <= math.exact_sum(scaled.map(amount => amount.abs()))
-}
-
-// The first moment that nothing resists, if it comes before this equation.
-pub fn Equations.loose_moment_before(self, equation: Int) -> Unknown? {
-  loose = try @first_loose_moment
-  if loose.position <= equation { loose.unknown } else { none }
+  unknowns
 }
 
 // The order in which the beams' stiffnesses are added up. It decides how the sums are rounded, so

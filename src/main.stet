@@ -8,6 +8,7 @@ import ./design { Design }
 import ./design_file
 import ./equations { Equations, Unknown }
 import ./factoring
+import ./loose_moments
 import ./report
 import ./results
 import ./stability
@@ -85,6 +86,9 @@ table Exit   | code: u8 {
 
 type Stop { exit: Exit, message: Text }
 
+// How far a run got with factoring the table.
+type Progress = finished | weak_pivot(equation: Int) | paused(next_equation: Int, blocks_left: Int)
+
 fn run(options: Options) {
   // Figures are only printed for a structure that has passed the test of its stability.
   claim before io.write_stdout(_) { stability.check returned _ }
@@ -107,10 +111,6 @@ fn run(options: Options) {
   equations = read_design(options.design.path(), options.case?.text())
   text = solve(equations, options) catch failure {
     fail match failure {
-      cholesky.WeakPivot(weak) => unstable(
-        equations.design,
-        equations.loose_moment_before(weak.equation) else equations.unknowns[weak.equation],
-      )
       stability.Mechanism(mechanism) => unstable(equations.design, mechanism.unknown)
       results.Rejected(rejected) => rejection(equations.design, rejected)
       work_file.Refusal(why) => Stop {
@@ -146,6 +146,7 @@ fn read_design(path: Path, case: Text?) -> Equations {
     fail Stop { exit: :bad_design, message: "the design has no load case named {name}" }
   }
 
+  loose_moments.drop_canceled(edit design)
   Equations(design)
 }
 
@@ -155,18 +156,49 @@ fn solve(equations: Equations, options: Options) -> Text {
   states = factoring.recover(work, equations)
   tell(starting_point(states))
 
-  left = factoring.advance(work, equations, states, options.max_blocks)
-  if left > 0 {
-    // A moment that nothing resists is reported once its place is reached, as a weak pivot is.
-    next = factoring.unfinished(states).last_items(left)[0]
-    if equations.loose_moment_before(next * height - 1) is some(unknown) {
-      fail stability.Mechanism { unknown }
-    }
-
-    fail Stop { exit: :paused, message: "paused with {left.with_noun("block", "blocks")} to go" }
-  }
+  progress = factor(work, equations, states, options.max_blocks)
+  if first_obstacle(equations, progress) is some(stop) { fail stop }
 
   report.text(equations, results.find(equations, index => work.read(index, :factored)))
+}
+
+fn factor(work: WorkFile, equations: Equations, states: [State?], most: Size?) -> Progress {
+  proved require work.is_for(equations)
+
+  left = factoring.advance(work, equations, states, most) catch cholesky.WeakPivot(weak) {
+    return :weak_pivot(weak.equation)
+  }
+
+  if left == 0 { return :finished }
+  next_block = factoring.unfinished(states).last_items(left)[0]
+  :paused(next_block * height, left)
+}
+
+// Chooses among a loose moment, a weak pivot and a pause. A loose moment counts as a pivot of zero,
+// in the place that its equation would have, and whatever comes first in that order is reported.
+// So a design gets the same verdict whether it's solved in one run or in installments.
+fn first_obstacle(equations: Equations, progress: Progress) -> Stop? {
+  claim (result is none) == (progress is :finished and loose_moments.first(equations) is none)
+
+  if loose_moments.first(equations) is some(loose) {
+    // Its place has been passed once the equation that follows it has been tried.
+    is_passed = match progress {
+      :finished => true
+      :weak_pivot(tried) => loose.equations_before <= tried
+      :paused(untried, _) => loose.equations_before < untried
+    }
+
+    if is_passed { return unstable(equations.design, loose.unknown) }
+  }
+
+  match progress {
+    :finished => none
+    :weak_pivot(equation) => unstable(equations.design, equations.unknowns[equation])
+    :paused(_, left) => Stop {
+      exit: :paused,
+      message: "paused with {left.with_noun("block", "blocks")} to go",
+    }
+  }
 }
 
 fn starting_point(states: [State?]) -> Text {

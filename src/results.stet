@@ -5,6 +5,7 @@ import ./cholesky
 import ./design { Beam, Design, JointValues }
 import ./equations { Equations }
 import ./loads { Loads }
+import ./loose_moments
 import ./stability
 
 // The figures of one loading. Only `find` makes these, so there are none for an unstable structure.
@@ -49,6 +50,9 @@ const balance_tolerance = 1e-10
 // The results of each of the design's loadings.
 pub fn find<E>(equations: Equations, factored: fn(Int) -> Block fails E) -> List<Results>
     fails stability.Mechanism | Rejected | E {
+  // No equation has such a moment, so the figures would silently leave it out.
+  proved require loose_moments.first(equations) is none
+
   // It's this structure that has passed the one check, and these figures that have passed the
   // other.
   claim if succeeds {

@@ -23,7 +23,6 @@ const most_rounds = 20
 
 pub fn check<E>(equations: Equations, factored: fn(Int) -> Block fails E) fails Mechanism | E {
   count = equations.unknowns.size
-  if equations.loose_moment_before(count) is some(unknown) { fail Mechanism { unknown } }
   if count == 0 { return }
 
   // Weighting by these makes shifts and turns, and stiff and soft joints, comparable.

@@ -1,13 +1,15 @@
 import random
+import ./loose_moments
 import ./samples {
   cantilever, equations_of, factor_in_memory, girder, random_frame, swing_bridge, timber,
 }
 
-type Verdict = stable | weak_pivot | mechanism
+type Verdict = stable | weak_pivot | loose_moment | mechanism
 
 fn verdict(design: Str) -> Verdict {
   equations = equations_of(design)
   done = factor_in_memory(equations) catch _ { return :weak_pivot }
+  if loose_moments.first(equations) is not none { return :loose_moment }
   check(equations, index => done[index]) catch _ { return :mechanism }
   :stable
 }
@@ -58,7 +60,7 @@ test "a pinned square needs its diagonal" {
     """
   expect verdict(square) != :stable
   expect verdict("{square}beam ac A C glulam deck pinned") == :stable
-  expect verdict("{square}beam ac A C glulam deck pinned\nload C ry {each(1, -1)}") != :stable
+  expect verdict("{square}beam ac A C glulam deck pinned\nload C ry {each(1, -1)}") == :loose_moment
 }
 
 test "a kink that's only a rounding error doesn't hold a joint up" {
