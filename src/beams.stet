@@ -4,8 +4,7 @@
 // stiffness coefficients and its forces both follow from those springs. A load along the beam adds
 // the forces that it would cause if both joints were held still.
 import ./design { Beam, Design }
-
-pub type Vector = [F64; 3]
+import ./vectors { Vector, cross, dot, norm, scaled, zero }
 
 // A value for each Direction at a beam's start, and then for each at its end.
 pub type EndValues = [F64; 12]
@@ -213,8 +212,6 @@ fn bending(beam: Beam, length: F64, inertia: F64, along: Vector, toward: Vector)
   }
 }
 
-const zero: Vector = [0.0; 3]
-
 fn end_values(
   start_shift: Vector,
   start_turn: Vector,
@@ -225,16 +222,4 @@ fn end_values(
   var values = [0.0; 12]
   for index in 0..12 { values[index] = parts[index / 3][index % 3] }
   values
-}
-
-fn scaled(vector: Vector, factor: F64) -> Vector {
-  [vector[0] * factor, vector[1] * factor, vector[2] * factor]
-}
-
-fn norm(vector: Vector) -> F64 { vector.sum(part => part * part).sqrt() }
-
-fn dot(a: Vector, b: Vector) -> F64 { a[0] * b[0] + a[1] * b[1] + a[2] * b[2] }
-
-fn cross(a: Vector, b: Vector) -> Vector {
-  [a[1] * b[2] - a[2] * b[1], a[2] * b[0] - a[0] * b[2], a[0] * b[1] - a[1] * b[0]]
 }

@@ -3,9 +3,9 @@
 //
 // The order mustn't depend on the beams, or changing one would renumber the table and spoil every
 // block.
-import ./beams { Vector }
 import ./blocks { height }
 import ./links { Link }
+import ./vectors { Vector, dot }
 
 const axes: List<Vector> = [[1.0, 0.0, 0.0], [0.0, 1.0, 0.0], [0.0, 0.0, 1.0]]
 
@@ -26,12 +26,7 @@ fn in_order(positions: [Vector], direction: Vector) -> List<Size> {
   lead = direction.find_max_by(part => part.abs()) else panic("there are three axes")
   List.filled_by(positions.size, index => Size(index)).sorted_by(index => {
     position = positions[index]
-    (
-      distance_along(direction, position),
-      position[(lead + 1) % 3],
-      position[(lead + 2) % 3],
-      position[lead],
-    )
+    (dot(direction, position), position[(lead + 1) % 3], position[(lead + 2) % 3], position[lead])
   })
 }
 
@@ -104,7 +99,7 @@ fn uncrowded_direction(positions: [Vector]) -> Vector {
 fn thinnest_slice(positions: [Vector], direction: Vector, count: Int) -> F64 {
   require 1 <= count <= positions.size
 
-  distances = positions.map(position => distance_along(direction, position)).sorted()
+  distances = positions.map(position => dot(direction, position)).sorted()
   var thinnest = F64.infinity()
   for first in 0..=distances.size - count {
     thickness = distances[first + count - 1] - distances[first]
@@ -112,8 +107,4 @@ fn thinnest_slice(positions: [Vector], direction: Vector, count: Int) -> F64 {
   }
 
   thinnest
-}
-
-fn distance_along(direction: Vector, position: Vector) -> F64 {
-  direction[0] * position[0] + direction[1] * position[1] + direction[2] * position[2]
 }

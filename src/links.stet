@@ -1,7 +1,7 @@
 // Guesses which joints are joined by beams, from their positions alone.
 //
 // A wrong guess can only cost time, since it only helps to choose the order of the equations.
-import ./beams { Vector }
+import ./vectors { Vector }
 
 // Two indexes into the positions.
 pub type Link = (Size, Size)

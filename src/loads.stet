@@ -1,6 +1,7 @@
 // Adds up the loads of one loading.
-import ./beams { Vector }
+import ./beams
 import ./design { Design, JointValues, Loading }
+import ./vectors { Vector }
 
 pub data Loads {
   on_beams: List<Vector>,  // in kN/m, along the design's axes
