@@ -11,6 +11,8 @@ fn leg(start: Vector, heading: F64, meters: Int) -> List<Vector> {
   })
 }
 
+fn sweep_direction(positions: [Vector]) -> Vector { choose(measure_sweeps(positions)).direction }
+
 test "a straight bridge is swept along its longest axis, at any heading" {
   heading = F64(10 * each(0..36))
   axis = if heading.to_radians().tan().abs() < 1.0 { 0 } else { 1 }
@@ -37,7 +39,9 @@ test "the sweep of a walled bridge gives way if it's square to the span, whichev
 
   var positions = leg([0.0; 3], 2.0, 1000) + wall
   positions[each(0, 2000, 4500)][each(0..3)] += each(-3.0, 0.0, 3.0)
-  expect uncrowded_direction(positions) == axes[1] and sweep_direction(positions) == axes[0]
+  sweeps = measure_sweeps(positions)
+  by_room_alone = choose(sweeps.map(sweep => Sweep { ..sweep, sure_cost: 0.0, likely_cost: 0.0 }))
+  expect by_room_alone.direction == axes[1] and choose(sweeps).direction == axes[0]
 }
 
 type Coordinate = Int where 0 <= it < 6
