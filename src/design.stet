@@ -67,21 +67,27 @@ pub data LoadCase {
 
 // Loads that act together, and get their own part of the report.
 pub data Loading {
-  name: Text?,
+  name: Text,
   factors: Map<Size, F64>,  // by index into the design's load cases
 }
 
-pub fn alone(take name: Text?, case: Size) -> Loading {
+pub fn alone(take name: Text, case: Size) -> Loading {
   Loading { name, factors: Map.of_pairs([(case, 1.0)]) }
 }
 
-// A design that has no `case` line has one load case and one loading, and neither has a name.
+pub type ReportKind =
+  | plain                    // for a design with no `case` line
+  | every_loading            // and their envelope
+  | one_case(loading: Size)  // for --case, whose load case is added as this loading
+
+// A design that has no `case` line has one load case with no name, and one loading with an empty
+// one.
 pub data Design {
   joints: List<Joint> = [],
   beams: List<Beam> = [],
   cases: List<LoadCase> = [],
   loadings: List<Loading> = [],
-  singled_out: Size? = none,  // an index into the loadings, if only that one is to be reported
+  report_kind: ReportKind = :plain,
 }
 
 // Whether each joint has a beam that isn't pinned.
@@ -94,7 +100,15 @@ pub fn Design.find_rigid_joints(self) -> List<Bool> {
   is_rigid
 }
 
-pub fn Design.has_cases(self) -> Bool { @loadings[0].name is not none }
+// What the report and the messages call a loading. A plain report's only one isn't called anything.
+pub fn Design.title_of(self, loading: Size) -> Text? {
+  name = @loadings[loading].name
+  match @report_kind {
+    :plain => none
+    :one_case(shown) if shown == loading => "load case {name}"
+    :every_loading | :one_case(_) => "loading {name}"
+  }
+}
 
 // Adds the load case of this name as one more loading, and the only one to report. The others stay,
 // since there mustn't be any figures if one of them moves the structure too far. Returns false if
@@ -104,7 +118,7 @@ pub fn Design.single_out(edit self, name: [u8]) -> Bool {
 
   // The loading that's reported has that load case once, and no other.
   claim if result {
-    @singled_out is some(only) and any index, case in @cases {
+    @report_kind is :one_case(only) and any index, case in @cases {
       case.name?.bytes == name
         and @loadings[only].factors.size == 1
         and @loadings[only].factors.get(index) == 1.0
@@ -112,11 +126,11 @@ pub fn Design.single_out(edit self, name: [u8]) -> Bool {
   }
 
   // The structure and the loads stay as they are, and no loading escapes its checks.
-  claim identical(self, Design { ..old self, loadings: @loadings, singled_out: @singled_out })
+  claim identical(self, Design { ..old self, loadings: @loadings, report_kind: @report_kind })
   claim every index, loading in old @loadings { identical(@loadings[index], loading) }
 
   case = @cases.find_where(it => it.name?.bytes == name) else return false
-  @singled_out = @loadings.size
-  @loadings.push(alone(@cases[case].name, case))
+  @report_kind = :one_case(@loadings.size)
+  @loadings.push(alone(name.utf8_lossy(), case))
   true
 }

@@ -80,11 +80,11 @@ fn begins_case(line: Str) -> Bool { line.contains("case") and words_of(line) is 
 
 fn Reader.finish(take self) -> Design {
   if not @has_cases {
-    return Design { ..@design, cases: [@only_case], loadings: [alone(none, 0)] }
+    return Design { ..@design, cases: [@only_case], loadings: [alone("", 0)], report_kind: :plain }
   }
 
   loadings = @named_loadings()
-  Design { ..@design, loadings }
+  Design { ..@design, loadings, report_kind: :every_loading }
 }
 
 fn Reader.named_loadings(self) -> List<Loading> {

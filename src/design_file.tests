@@ -142,7 +142,7 @@ test "a beam is refused if its length or its stiffness is outside 1e-50 to 1e50"
 
 test "each load case is a loading, with the loads below its line" {
   design = parse("{opening}case wind\nload A y 1\nload A y 2\ncase empty\ncase A\nload A z 4")
-  expect design.loadings.filter_map(loading => loading.name) == ["wind", "empty", "A"]
+  expect design.loadings.map(loading => loading.name) == ["wind", "empty", "A"]
   expect design.cases.map(case => case.joint_loads.map(load => load.amount))
     == [[1.0, 2.0], [], [4.0]]
   expect joint_loads(design)[0] == [0.0, 3.0, 0.0, 0.0, 0.0, 0.0]
@@ -191,7 +191,7 @@ test "the combinations are the loadings, and take whole load cases" {
     load A y 4
     combination calm 0 wind
     """)
-  expect design.loadings.filter_map(loading => loading.name) == ["wind", "calm"]
+  expect design.loadings.map(loading => loading.name) == ["wind", "calm"]
   expect joint_loads(design)[0] == [0.0, -6.0, 2.5, 0.0, 0.0, 0.0]
 }
 

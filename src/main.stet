@@ -226,9 +226,8 @@ fn rejection(design: Design, rejected: results.Rejected) -> Stop {
     }
   }
 
-  name = design.loadings[rejected.loading].name else return stop
-  kind = if rejected.loading == design.singled_out { "load case" } else { "loading" }
-  Stop { ..stop, message: "{kind} {name}: {stop.message}" }
+  title = design.title_of(rejected.loading) else return stop
+  Stop { ..stop, message: "{title}: {stop.message}" }
 }
 
 fn too_far(design: Design, worst: results.TooFar) -> Stop {

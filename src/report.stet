@@ -10,26 +10,40 @@ import ./results { Results }
 // `all` has the results of each loading.
 pub fn text(equations: Equations, all: [Results]) -> Text {
   design = equations.design
-  is_whole = design.singled_out is none
-  kind = if is_whole { "Loading" } else { "Load case" }
   var parts = List<Text>()
-  for index, results in all {
-    if not is_whole and index != design.singled_out { continue }
-    name = design.loadings[index].name
-    if name is some(it) { parts.push(heading("{kind} {it}")) }
-    parts.push(movements(equations, results))
-    parts.push(
-      if name is none { short_forces(design, results) } else { full_forces(design, results) }
-    )
-    parts.push(reactions(design, results))
+  match design.report_kind {
+    :plain => parts.append(plain_parts(equations, all[0]))
+    :one_case(loading) => parts.append(loading_parts(equations, loading, all[loading]))
+    :every_loading => {
+      for loading, results in all { parts.append(loading_parts(equations, loading, results)) }
+      parts.push(envelope_table(design, all))
+    }
   }
 
-  if is_whole and design.has_cases() { parts.push(envelope_table(design, all)) }
   parts.join("\n")
 }
 
-// As a table's cell, a name has its control characters replaced.
-fn heading(text: Str) -> Text { unicode.format_table([[text]], []) }
+fn plain_parts(equations: Equations, results: Results) -> List<Text> {
+  design = equations.design
+  [movements(equations, results), short_forces(design, results), reactions(design, results)]
+}
+
+fn loading_parts(equations: Equations, loading: Size, results: Results) -> List<Text> {
+  design = equations.design
+  [
+    heading(design.title_of(loading) else panic("only a plain report has no titles")),
+    movements(equations, results),
+    full_forces(design, results),
+    reactions(design, results),
+  ]
+}
+
+fn heading(title: Str) -> Text {
+  capitalized = "{title[..1].upper_ascii()}{title[1..]}"
+
+  // As a table's cell, a name has its control characters replaced.
+  unicode.format_table([[capitalized[..]]], [])
+}
 
 // Stands where a figure has no meaning, as for the angle of a joint whose beams are all pinned.
 const no_figure = "-"
@@ -110,7 +124,7 @@ fn reactions(design: Design, results: Results) -> Text {
 }
 
 fn envelope_table(design: Design, all: [Results]) -> Text {
-  names = design.loadings.filter_map(loading => loading.name)
+  names = design.loadings.map(loading => loading.name)
   var rows = List<List<Text>>()
   for index, beam in design.beams {
     for force in Force.all {

@@ -128,7 +128,8 @@ fn check_balance(equations: Equations, results: Results) {
 
   // A line load's moment can overflow by itself. A design without load cases has no such loads, and
   // has to get the answer that it always did.
-  if equations.design.has_cases() and not results.forces.all(forces => are_finite(forces)) {
+  if equations.design.report_kind is not :plain
+      and not results.forces.all(forces => are_finite(forces)) {
     fail Untrustworthy.overflow
   }
 
