@@ -43,6 +43,9 @@ pub data Rejected { loading: Size, fault: Fault }
 const most_tilt = 0.1
 const most_turn = 0.1  // radians, about any one axis
 
+// A movement has to leave room for being printed in millimeters.
+const largest_printable_movement = 1e300
+
 // Rounding leaves a joint out of balance by some 1e-15 of the largest force that any joint's
 // movement would take alone.
 const balance_tolerance = 1e-10
@@ -53,11 +56,13 @@ pub fn find<E>(equations: Equations, factored: fn(Int) -> Block fails E) -> List
   // No equation has such a moment, so the figures would silently leave it out.
   proved require loose_moments.first(equations) is none
 
-  // It's this structure that has passed the one check, and these figures that have passed the
-  // other.
+  // It's this structure that has passed the check of its stability, and these figures that have
+  // passed the others.
   claim if succeeds {
-    stability.check(equations: equations) returned _
-      and every results in result { check_balance(equations, results) returned _ }
+    stability.check(equations: equations) returned _ and every results in result {
+      check_overflow(equations.design, results) returned _
+        and check_balance(equations, results) returned _
+    }
   }
 
   // Every loading has its results, and they're all within the limits.
@@ -75,7 +80,10 @@ pub fn find<E>(equations: Equations, factored: fn(Int) -> Block fails E) -> List
   var found = List<Results>()
   for loading, solution in values {
     results = of_movements(design, applied[loading], equations.by_joint(solution))
-    check_balance(equations, results) catch why {
+    {
+      check_overflow(design, results)
+      check_balance(equations, results)
+    } catch why {
       fail Rejected { loading, fault: :untrustworthy(why) }
     }
 
@@ -119,20 +127,25 @@ fn find_reactions(design: Design, applied: Loads, movements: JointValues) -> Joi
   reactions
 }
 
+fn check_overflow(design: Design, results: Results) {
+  is_finite = results.reactions.all(joint => joint.all(force => force.is_finite()))
+    and results.movements.all(joint => joint.all(it => it.abs() < largest_printable_movement))
+  if not is_finite { fail Untrustworthy.overflow }
+
+  // A line load's moment can overflow between joints that stay at rest, where no other check looks.
+  // A plain report has no line loads. Its beams' forces come from their joints' movements alone, so
+  // a beam that's bent far enough to overflow is left for check_limits, which names it.
+  if design.report_kind is :plain { return }
+  if not results.forces.all(forces => are_finite(forces)) { fail Untrustworthy.overflow }
+}
+
+fn are_finite(forces: Forces) -> Bool {
+  Force.all.all(force => forces.range(force).largest_size().is_finite())
+}
+
 // The reactions come from the design's own beams and not from the work file, so this would notice a
 // block that was stale, or that had been updated twice.
 fn check_balance(equations: Equations, results: Results) {
-  is_finite = results.reactions.all(joint => joint.all(force => force.is_finite()))
-    and results.movements.all(joint => joint.all(movement => movement.abs() < 1e300))
-  if not is_finite { fail Untrustworthy.overflow }
-
-  // A line load's moment can overflow by itself. A design without load cases has no such loads, and
-  // has to get the answer that it always did.
-  if equations.design.report_kind is not :plain
-      and not results.forces.all(forces => are_finite(forces)) {
-    fail Untrustworthy.overflow
-  }
-
   // The smallest size stands for loads so tiny that floating point has no digits left for them.
   var largest_movement = 1e-200, largest_imbalance = 0.0
   for equation, unknown in equations.unknowns {
@@ -143,10 +156,6 @@ fn check_balance(equations: Equations, results: Results) {
   }
 
   if largest_imbalance > balance_tolerance * largest_movement { fail Untrustworthy.unbalanced }
-}
-
-fn are_finite(forces: Forces) -> Bool {
-  Force.all.all(force => forces.range(force).largest_size().is_finite())
 }
 
 // A structure that only a slight kink holds up passes the stability check, but moves absurdly far.
