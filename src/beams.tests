@@ -1,13 +1,8 @@
-import ./design_file
+import ./samples { design_of, timber }
 
 // A beam from the origin to `end`, with E = 1e7 kN/m², G = 5e5 kN/m² and a section of 0.1 × 0.3 m.
 fn one_beam(end: Str, ending: Str = "") -> Design {
-  design_file.parse(
-    "material m 10000 500\nsection s rectangle 100 300\njoint A 0 0 0\njoint B {end}\n"
-      + "beam b A B m s {ending}"
-  ) catch e {
-    panic("{e.problem}")
-  }
+  design_of("{timber}joint A 0 0 0\njoint B {end}\nbeam b A B glulam deck {ending}")
 }
 
 fn coefficient(design: Design, row: Int, column: Int) -> F64 {
@@ -43,6 +38,8 @@ test "a post that leans by more than a hundredth keeps its width level" {
   expect coefficient(post, 0, 0).is_near(coefficient(level, 1, 1), 1e-6)
 }
 
+// The first two leans are just within the limit. The last two are a few micrometers, as rounded
+// coordinates leave them. A post with such a lean still has its depth along x.
 test "a post that leans by less than a hundredth has its depth as near to x as it can be" {
   (x, y, z) = each((0.0, 0.019, 2.0), (0.019, -0.019, -2.0), (0.0, 1.9e-6, 2.0), (0.0, 2.1e-6, 2.0))
   length = x.hypot(y).hypot(z)

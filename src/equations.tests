@@ -1,9 +1,7 @@
 import math { tau }
 import random
 import ./loose_moments { LooseMoment }
-import ./samples {
-  cantilever, equations_of, joint_loads, random_frame, timber, walkway, walled_truss,
-}
+import ./samples { cantilever, equations_of, joint_loads, tangle, timber, walkway, walled_truss }
 
 fn names(equations: Equations) -> Text {
   equations.unknowns
@@ -137,7 +135,7 @@ fn plain_coefficient(design: Design, order: [Size], row: Unknown, column: Unknow
 }
 
 test "the blocks hold every coefficient of the lower triangle" {
-  equations = equations_of(random_frame(each(0..6), 22))
+  equations = equations_of(tangle(each(0..6), 22))
   order = order_of_sums(equations.design)
   expect order.sorted() == List.filled_by(equations.design.beams.size, index => Size(index))
   for index, shape in equations.shapes {

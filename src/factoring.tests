@@ -2,7 +2,7 @@ import io
 import system { FakeDisk }
 import ./fingerprints
 import ./records
-import ./samples { cantilever, equations_of, factor_in_memory, random_frame }
+import ./samples { cantilever, equations_of, factor_in_memory, tangle }
 
 with Fs, Disk, FileInfo, FileControl = FakeDisk.new()
 
@@ -22,7 +22,7 @@ fn expect_same_as_fresh(design: Str) {
 }
 
 test "the file ends up holding the factor" {
-  design = random_frame(4, 30)
+  design = tangle(4, 30)
   equations = equations_of(design)
   expect run("work", design) == [0, 1, 2, 3]
 
@@ -128,14 +128,14 @@ test "if lost bytes can't be cut off at all, the next run writes them again" {
   expect_same_as_fresh(design)
 }
 
-// What the file may hold when a run of `two_spans` begins.
+// What the file may hold when a run of `clamped_spans` begins.
 type Past = nothing | paused | finished | damaged_padding | shorter | other_first_span | stayed
 
 // Each span has two blocks, and the clamp makes the second span independent of the first.
-fn two_spans() -> Text { "{cantilever(26)}support J17 x y z rx ry rz\n" }
+fn clamped_spans() -> Text { "{cantilever(26)}support J17 x y z rx ry rz\n" }
 
 fn Past.arrange(self) {
-  design = two_spans()
+  design = clamped_spans()
   _ = match self {
     :nothing => return
     :paused => run("work", design, most: 1)
@@ -178,7 +178,7 @@ fn finished_blocks(design: Str) -> List<Int> {
 
 // The run that follows the failures may pause, and leave coefficients as well as results.
 fn check_failures(past: Past, failures: [Int], most: Size?) {
-  design = two_spans()
+  design = clamped_spans()
   past.arrange()
   for changes in failures { run_to_failure(design, changes) }
 
@@ -201,7 +201,10 @@ test "lost coefficients stay in doubt until they're safe, wherever the next run 
   check_failures(:other_first_span, [each(0..12), each(0..12)], most: 0)
 }
 
-type Failures = List<Changes> where it.size <= 4
+// How many of a run's changes to the disk succeed before one fails, or the power does.
+type DiskChanges = Int where 0 <= it <= 30
+
+type Failures = List<DiskChanges> where it.size <= 4
 
 test "lost writes are mended even if the runs that mend them fail too" (
   past: Past,
@@ -273,8 +276,7 @@ fn Variant.design(self) -> Text {
   }
 }
 
-type Changes = Int where 0 <= it <= 30
-type History = List<(Variant, Changes, u8)> where it.size <= 5
+type History = List<(Variant, DiskChanges, u8)> where it.size <= 5
 
 test "whatever was changed or cut off before, the file ends like a fresh one" (
   history: History,

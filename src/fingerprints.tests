@@ -2,7 +2,7 @@ import random
 import ./cholesky
 import ./frame_model { Member }
 import ./random_frames
-import ./samples { cantilever, equations_of, factor_in_memory, random_frame, timber }
+import ./samples { cantilever, equations_of, factor_in_memory, tangle, timber }
 
 // The blocks of the new design that the old one's can't stand in for.
 fn changed_blocks(old_text: Str, new_text: Str) -> List<Int> {
@@ -60,7 +60,7 @@ test "a span beyond a clamp doesn't depend on the one before it" {
 }
 
 test "a block that keeps its fingerprint keeps its factor, whichever beam changes" {
-  text = random_frame(each(1, 2), 26)
+  text = tangle(each(1, 2), 26)
   n = each(1..26)
   line = text.lines().first_where(line => line.starts_with("beam B{n} ")) else panic("it's there")
   changed_text = each(

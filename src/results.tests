@@ -1,6 +1,5 @@
 import ./samples {
-  cantilever, clamped_girder, equations_of, factor_in_memory, girder, joint_loads, random_frame,
-  timber,
+  cantilever, clamped_girder, equations_of, factor_in_memory, girder, joint_loads, tangle, timber,
 }
 
 // The stiffnesses of the samples' `deck` section.
@@ -97,7 +96,7 @@ test "a pinned triangle carries its load as statics says" {
 }
 
 test "in any frame, the supports balance the loads' force and moment" (seed: u8) {
-  design = random_frame(seed, 20)
+  design = tangle(seed, 20)
   results = solve_stiffened(design)
   applied = joint_loads(equations_of(design).design)
   var total = [0.0; 6]

@@ -55,9 +55,9 @@ pub fn clamped_girder(beams: Int, beam_length: F64 = 0.25) -> Text {
 // A clamped girder with 1 kN at its tip.
 pub fn cantilever(beams: Int) -> Text { "{clamped_girder(beams)}load J{beams} z -1\n" }
 
-// A stable, irregular frame, whose joints are listed in no useful order. Beam Bn joins Jn rigidly
-// to an earlier joint, and the braces join any two.
-pub fn random_frame(seed: Int, joints: Int) -> Text {
+// A stable design whose joints are scattered, and listed in no useful order. Beam Bn joins Jn
+// rigidly to an earlier joint, and the braces join any two.
+pub fn tangle(seed: Int, joints: Int) -> Text {
   var rng = random.new(seed), text = copy timber
   for n in 0..joints {
     text.add("joint J{n} {rng.float() * 12.0} {rng.float() * 3.0} {rng.float() * 3.0}\n")

@@ -1,7 +1,7 @@
 import random
 import ./loose_moments
 import ./samples {
-  cantilever, equations_of, factor_in_memory, girder, random_frame, swing_bridge, timber,
+  cantilever, equations_of, factor_in_memory, girder, swing_bridge, tangle, timber,
 }
 
 type Verdict = stable | weak_pivot | loose_moment | mechanism
@@ -15,7 +15,7 @@ fn verdict(design: Str) -> Verdict {
 }
 
 test "sound structures are stable, even very slender ones" {
-  expect verdict(random_frame(each(0..5), 25)) == :stable
+  expect verdict(tangle(each(0..5), 25)) == :stable
   expect verdict(cantilever(400)) == :stable
   expect verdict("joint A 0 0 0\nsupport A x y z") == :stable
 }
@@ -150,7 +150,7 @@ test "a cantilever that's 100 mm wide is too slender from 132 m" {
 }
 
 test "an ordinary bridge is checked in two rounds at most" {
-  equations = equations_of(each(cantilever(40), random_frame(1, 25)))
+  equations = equations_of(each(cantilever(40), tangle(1, 25)))
   done = factor_in_memory(equations)
   var reads = 0
   check(equations, index => {

@@ -1,7 +1,6 @@
 // The designs that more than one of this folder's files use.
 
 pub const footbridge: [u8] = embed "../../examples/footbridge.txt"
-
 pub const footbridge_cases: [u8] = embed "../../examples/footbridge-cases.txt"
 
 pub const arm = """
@@ -25,7 +24,7 @@ pub const cross_beam = """
 
   """
 
-pub const two_spans = """
+pub const continuous_girder = """
   material GL24h 11500 650
   section girder rectangle 200 600
   joint A 0 0 0

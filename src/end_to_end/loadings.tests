@@ -6,7 +6,7 @@ import ../loading_model { Study }
 import ../main { expect_report, row_of, with_design }
 import ../random_frames
 import ../samples { clamped_girder }
-import ./designs { cross_beam, crowds, footbridge, footbridge_cases, two_spans }
+import ./designs { continuous_girder, cross_beam, crowds, footbridge, footbridge_cases }
 import ./model_checks { FewNodes, expect_tables, stiffening_for }
 
 fn expect_report_of_study(study: Study, result: CommandResult) {
@@ -434,11 +434,11 @@ test "two spans get each combination's worst, and other load cases redo no block
     right     Mz   0.000  dead     0.000  dead
 
     """
-  with_design("{two_spans}{crowds}{combinations}", () => {
+  with_design("{continuous_girder}{crowds}{combinations}", () => {
     result = run_command("design work")
     expect result.exit_code == 0 and result.stdout == combined
 
-    write_file("design", "{two_spans}{other_cases}")
+    write_file("design", "{continuous_girder}{other_cases}")
     expect run_command("design work")
       == CommandResult { stdout: uncombined, stderr: "bridge: keeping 1 of 1 block\n" }
   })

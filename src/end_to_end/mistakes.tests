@@ -2,7 +2,7 @@
 import server/scenarios { read_file, run_command, write_file }
 import ../main { expect_mistake, expect_report, stopped, with_design }
 import ../samples { cantilever }
-import ./designs { arm, cross_beam, crowds, stayed_girder, two_spans }
+import ./designs { arm, continuous_girder, cross_beam, crowds, stayed_girder }
 
 const simple_span = """
   material timber 11500 650
@@ -35,7 +35,7 @@ test "a misspelled first case gets all ten keywords" with scenarios {
 test "no load gets lost" with scenarios {
   (design, mistake) = each(
     (
-      "{two_spans}{crowds}combination first 1.35 dead 1.5 crowd1",
+      "{continuous_girder}{crowds}combination first 1.35 dead 1.5 crowd1",
       "line 17: no combination names the case crowd2",
     ),
     (

@@ -88,7 +88,9 @@ test "the report of any frame is an independent model's" (seed: Int, nodes: Node
   check_against_model(random_frames.draw(edit rng, nodes))
 }
 
-test "the model agrees on a brace that leans by just under a millionth" with scenarios {
+// This frame has a brace that leans by 6e-7 of its length. It counts as vertical, though it isn't
+// exactly so.
+test "the model agrees on a frame with a brace that's all but upright" with scenarios {
   var rng = random.new(3371)
   check_against_model(random_frames.draw(edit rng, 11))
 }

@@ -11,7 +11,7 @@ import ./designs { footbridge }
 import ./model_checks { expect_stiffened_report_of, stiffening_for }
 
 // Each change follows a run that was allowed this many blocks.
-type Changes = List<(Installment?, Change)> where it.size <= 4
+type Revisions = List<(Installment?, Change)> where it.size <= 4
 type Installment = Int where 0 <= it <= 3
 
 test "installments and a change end like a fresh run" with scenarios {
@@ -83,12 +83,12 @@ test "the example's work file is the one that earlier builds wrote" with scenari
 
 test "after any changes and pauses, the report is the model's and the file is a fresh one" (
   seed: Int,
-  changes: Changes,
+  revisions: Revisions,
 ) with scenarios {
   var rng = random.new(seed)
   var frame = random_frames.draw(edit rng, 30)
   var versions: List<Frame> = [frame]
-  for (_, change) in changes {
+  for (_, change) in revisions {
     random_frames.change(edit rng, edit frame, change)
     versions.push(frame)
   }
@@ -96,7 +96,7 @@ test "after any changes and pauses, the report is the model's and the file is a 
   // They share one factor, since a new one would spoil every block.
   factor = largest(versions.map(version => stiffening_for(version)))
   with_design(versions[0].stiffened(factor).design(), () => {
-    for at, (most, _) in changes {
+    for at, (most, _) in revisions {
       limit = most.map(blocks => " --max-blocks {blocks}") else ""
       expect run_command("design work{limit}").exit_code is 0 | 4
       write_file("design", versions[at + 1].stiffened(factor).design())
