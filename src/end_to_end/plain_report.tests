@@ -8,6 +8,9 @@ import ../samples { cantilever, timber }
 import ./designs { footbridge }
 import ./model_checks { NodeCount, check_against_model }
 
+const readme: [u8] = embed "../../README.md"
+const first_design: [u8] = embed "../../examples/girder.txt"
+
 fn post_to(head: Str) -> Text {
   """
     material GL24h 11500 650
@@ -61,6 +64,15 @@ test "the report has movements, beam forces and reactions" with scenarios {
 
     expect run_command("design work")
       == CommandResult { stdout: expected, stderr: "bridge: keeping 1 of 1 block\n" }
+  })
+}
+
+test "README.md's first design and its report are as shown" with scenarios {
+  shown = readme.utf8_lossy().replace("\n    ", "\n")
+  with_design(first_design.utf8_lossy(), () => {
+    result = run_command("design work")
+    expect result.exit_code == 0 and shown.contains(first_design.utf8_lossy())
+    expect shown.contains(result.stdout)
   })
 }
 
